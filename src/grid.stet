@@ -1,0 +1,97 @@
+// The planner's block grid, and the text file that it's read from.
+import ./rock { Grade, Percent, Rock, barren_waste }
+
+// Each coordinate counts from 1, and z is the height.
+pub data Position { x: Int, y: Int, z: Int }
+
+// How many cells there are along each axis.
+pub data Shape { x: Extent, y: Extent, z: Extent }
+type Extent = Size where it >= 1
+
+pub fn Shape.has(self, at: Position) -> Bool {
+  1 <= at.x <= @x and 1 <= at.y <= @y and 1 <= at.z <= @z
+}
+
+// Where a cell is in a list of them all, which is in the file's order: the top level comes first.
+pub fn Shape.index(self, at: Position) -> Int {
+  require @has(at)
+
+  ((@z - at.z) * @y + (at.y - 1)) * @x + (at.x - 1)
+}
+
+pub type Ground = solid | broken(Rock)
+
+pub data Grid { shape: Shape, cells: List<Ground> }
+
+pub fn Grid.at(self, position: Position) -> Ground { @cells[@shape.index(position)] }
+
+pub type BadGrid =
+  | empty
+  | bad_block(line: Int, word: Text)
+  | uneven_row(line: Int, found: Int, expected: Int)
+  | uneven_level(line: Int, found: Int, expected: Int)
+
+pub fn BadGrid.message(self) -> Text {
+  match self {
+    :empty => "there are no blocks"
+    :bad_block(line, word) =>
+      "line {line}: \"{word}\" isn't a block: write #, w, an ore grade such as 62.5 or a waste "
+        + "grade such as w4, from 0 to 100 with at most two decimals"
+    :uneven_row(line, found, expected) =>
+      "line {line}: this row has {found.with_noun("block", "blocks")}, but the first has {expected}"
+    :uneven_level(line, found, expected) =>
+      "line {line}: this level has {found.with_noun("row", "rows")}, but the first has {expected}"
+  }
+}
+
+fn parse_grade(text: Str) -> Grade? { Grade.of(try Percent.read(text)) }
+
+fn parse_block(word: Str) -> Ground? {
+  if word == "#" { return :solid }
+  if word == "w" { return :broken(barren_waste) }
+  if word.strip_prefix("w") is some(grade) {
+    return :broken(Rock { kind: :waste, grade: try parse_grade(grade) })
+  }
+
+  :broken(Rock { kind: :ore, grade: try parse_grade(word) })
+}
+
+data Row { line: Int, text: Str }
+
+// Blank lines separate the levels. A line that only holds a comment doesn't.
+fn split_levels(text: Str) -> List<List<Row>> {
+  var levels = List<List<Row>>(), level = List<Row>()
+  for index, line in text.lines() {
+    (blocks, comment) = line.cut_text("//")
+    if not blocks.is_blank() {
+      level.push(Row { line: index + 1, text: blocks })
+    } else if comment is none and not level.is_empty() {
+      levels.push(replace(edit level, []))
+    }
+  }
+
+  if not level.is_empty() { levels.push(level) }
+  levels
+}
+
+pub fn parse(text: Str) -> Grid {
+  levels = split_levels(text.trim_prefix("\u{feff}"))
+  top = levels.first() else fail BadGrid.empty
+  shape = Shape { x: top[0].text.words().count(), y: top.size, z: levels.size }
+  var cells = List<Ground>()
+  for level in levels {
+    if level.size != shape.y {
+      fail BadGrid.uneven_level(level[0].line, level.size, shape.y)
+    }
+
+    for row in level {
+      words = row.text.words().list()
+      if words.size != shape.x { fail BadGrid.uneven_row(row.line, words.size, shape.x) }
+      for word in words {
+        cells.push(parse_block(word) else fail BadGrid.bad_block(row.line, word))
+      }
+    }
+  }
+
+  Grid { shape, cells }
+}
