@@ -9,3 +9,13 @@ pub type Kind = ore | waste
 pub data Rock { kind: Kind, grade: Grade }
 
 pub const barren_waste = Rock { kind: :waste, grade: 0 }
+
+// All that's known of some blocks once they've been drawn. `iron` is the sum of their grades, in
+// hundredths of a percent, so that averages can be compared exactly.
+pub data Assay { blocks: Size, iron: Size }
+
+pub fn assay(rocks: [Rock]) -> Assay {
+  claim result.blocks == rocks.size and result.iron == rocks.sum(rock => rock.grade.units)
+
+  Assay { blocks: rocks.size, iron: rocks.sum(rock => rock.grade.units) }
+}

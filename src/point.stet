@@ -1,0 +1,69 @@
+// The record of a loading point's buckets, and when it closes. It knows nothing of the rock that
+// hasn't been drawn.
+import ./rock { Assay, Grade }
+
+// Waste never runs out, so these bounds are what makes every point close in a reasonable time.
+pub type Cutoff = Grade where it > 0, "must be above 0, or no point would ever close"
+pub type Count = Int where 1 <= it <= 1000
+
+pub data Limits { cutoff: Cutoff, recent_buckets: Count, bucket_blocks: Count }
+
+pub type Status = open | below_cutoff | dry
+
+pub type Point {
+  pub readonly limits: Limits,
+  pub readonly buckets: List<Assay>,
+  // The recent buckets together, which is all of them while there are few.
+  pub readonly recent: Assay,
+  pub readonly status: Status,
+}
+  claim @recent.blocks == recent_part(@buckets, @limits).sum(bucket => bucket.blocks)
+  claim @recent.iron == recent_part(@buckets, @limits).sum(bucket => bucket.iron)
+  // A point is closed exactly when it has a reason to be.
+  claim match @status {
+    :open => not is_poor(@buckets, @limits) and not ends_short(@buckets, @limits)
+    :below_cutoff => is_poor(@buckets, @limits)
+    :dry => ends_short(@buckets, @limits)
+  }
+  // No bucket was drawn after the ones before it had averaged below the cutoff.
+  claim every drawn in 0..@buckets.size { not is_poor(@buckets[..drawn], @limits) }
+  // Closing is for good.
+  claim every method { old @status is :open or self == old self }
+
+spec fn recent_part(buckets: [Assay], limits: Limits) -> [Assay] {
+  buckets[max(buckets.size - limits.recent_buckets, 0)..]
+}
+
+spec fn is_poor(buckets: [Assay], limits: Limits) -> Bool {
+  recent = recent_part(buckets, limits)
+  recent.size == limits.recent_buckets
+    and recent.sum(bucket => bucket.iron)
+      < limits.cutoff.units * recent.sum(bucket => bucket.blocks)
+}
+
+spec fn ends_short(buckets: [Assay], limits: Limits) -> Bool {
+  buckets.last() is some(last) and last.blocks < limits.bucket_blocks
+}
+
+pub fn Point.new(limits: Limits) -> Point {
+  claim result.is_open() and result.buckets.is_empty() and result.limits == limits
+
+  Point { limits, buckets: [], recent: Assay { blocks: 0, iron: 0 }, status: :open }
+}
+
+pub fn Point.is_open(self) -> Bool { @status is :open }
+
+pub fn Point.record(edit self, bucket: Assay) {
+  proved require @is_open()
+  claim @buckets == old @buckets + [bucket] and @limits == old @limits
+
+  @buckets.push(bucket)
+  recent = @buckets.last_items(@limits.recent_buckets)
+  @recent = Assay { blocks: recent.sum(each => each.blocks), iron: recent.sum(each => each.iron) }
+  if bucket.blocks < @limits.bucket_blocks {
+    @status = :dry
+  } else if recent.size == @limits.recent_buckets
+      and @recent.iron < @limits.cutoff.units * @recent.blocks {
+    @status = :below_cutoff
+  }
+}
