@@ -1,0 +1,42 @@
+import ./point { Limits }
+
+// A point that has given buckets of these grades. It closes if the last two average below 20%.
+fn drawn(grades: [Size]) -> Point {
+  var point = Point.new(Limits { cutoff: 20, recent_buckets: 2, bucket_blocks: 1 })
+  for grade in grades {
+    if not point.is_open() { panic("the test drew from a closed point") }
+    point.record(Assay { blocks: 1, iron: grade * 100 })
+  }
+
+  point
+}
+
+const all_free = [false, false, false]
+
+test "even drawing goes to the open point that has given the fewest buckets" {
+  expect choose(:even, [drawn([60, 60]), drawn([25]), drawn([60])], all_free) == 1
+  expect choose(:even, [drawn([0, 0]), drawn([60, 60, 60, 60]), drawn([30, 30, 30])], all_free) == 2
+}
+
+test "even drawing waits for a point that's behind" {
+  expect choose(:even, [drawn([60]), drawn([]), drawn([60])], [false, true, false]) is none
+  expect choose(:even, [drawn([60]), drawn([]), drawn([])], [false, true, false]) == 2
+}
+
+test "chasing tries every point before it favors one" {
+  expect choose(:richest, [drawn([100]), drawn([]), drawn([])], all_free) == 1
+}
+
+test "chasing goes by the average of the recent buckets" {
+  points = [drawn([99, 99, 40, 40]), drawn([45]), drawn([25, 60])]
+  expect choose(:richest, points, all_free) == 1
+  expect choose(:richest, points, [false, true, false]) == 2
+}
+
+test "equally rich points are taken in the plan's order" {
+  expect choose(:richest, [drawn([30]), drawn([40, 60]), drawn([50])], all_free) == 1
+}
+
+test "a loader waits if every point is closed or in use" {
+  expect choose(each(Rule.all), [drawn([0, 0]), drawn([60])], [false, true]) is none
+}
