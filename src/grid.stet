@@ -8,6 +8,10 @@ pub data Position { x: Int, y: Int, z: Int }
 pub data Shape { x: Extent, y: Extent, z: Extent }
 type Extent = Size where it >= 1
 
+pub Shape is Shown {
+  fn text(self) -> Text { "{@x} x {@y} x {@z}" }
+}
+
 pub fn Shape.has(self, at: Position) -> Bool {
   1 <= at.x <= @x and 1 <= at.y <= @y and 1 <= at.z <= @z
 }

@@ -25,10 +25,7 @@ fn read_grid(file: cli.File) -> Grid {
   grid.parse(text) catch e { fail BadInput { message: "{file}: {e.message()}" } }
 }
 
-fn output(options: Options) -> Text {
-  shape = read_grid(options.grid).shape
-  "Grid: {shape.x} x {shape.y} x {shape.z}\n"
-}
+fn output(options: Options) -> Text { "Grid: {read_grid(options.grid).shape}\n" }
 
 fn main() -> u8 {
   options = cli.read<Options>("oredraw") catch e { return cli.report(e) }

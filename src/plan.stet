@@ -1,0 +1,56 @@
+// The planner's loading points, travel times and cutoff, and the JSON file that they're read from.
+import json { Json }
+import ./cave { Spread }
+import ./grid { Grid, Position }
+import ./point { Count, Cutoff, Limits }
+
+type Name = Text where not it.is_blank(), "can't be blank"
+type Loaders = Int where it >= 1, "must be at least 1"
+type Hours = Decimal(2)
+type TimeLimit = Hours where it > 0, "must be above 0"
+type Sites = List<Site> where it.size >= 1, "needs at least one loading point"
+
+// Where a loading point is. The travel time is one way, from where the loaders tip their buckets.
+pub data Site is Json { name: Name, x: Int, y: Int, z: Int, travel_seconds: u32 }
+
+pub fn Site.position(self) -> Position { Position { x: @x, y: @y, z: @z } }
+
+pub data Plan is Json {
+  points: Sites,
+  cutoff: Cutoff,
+  recent_buckets: Count = 5,
+  bucket_blocks: Count = 4,
+  spread: Spread = 40,
+  loaders: Loaders = 1,
+  loading_seconds: u32 = 60,
+  hours: TimeLimit? = none,
+}
+
+pub fn Plan.limits(self) -> Limits {
+  Limits { cutoff: @cutoff, recent_buckets: @recent_buckets, bucket_blocks: @bucket_blocks }
+}
+
+pub data BadPlan { message: Text }
+
+pub fn parse(text: Str, grid: Grid) -> Plan {
+  plan = json.decode_strict<Plan>(text) catch e { fail BadPlan { message: "{e}" } }
+  var names = Set<Text>(), positions = Set<Position>()
+  for site in plan.points {
+    position = site.position()
+    if names.has(site.name) { fail bad_site(site, "has the same name as another") }
+    if positions.has(position) { fail bad_site(site, "is in the same cell as another") }
+    if not grid.shape.has(position) {
+      fail bad_site(site, "is outside the grid, which is {grid.shape}")
+    }
+
+    if grid.at(position) is :solid { fail bad_site(site, "is in solid rock") }
+    names.add(site.name)
+    positions.add(position)
+  }
+
+  plan
+}
+
+fn bad_site(site: Site, problem: Str) -> BadPlan {
+  BadPlan { message: "point \"{site.name}\" {problem}" }
+}
