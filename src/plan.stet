@@ -6,8 +6,8 @@ import ./point { Count, Cutoff, Limits }
 
 type Name = Text where not it.is_blank(), "can't be blank"
 type Loaders = Int where it >= 1, "must be at least 1"
-type Hours = Decimal(2)
-type TimeLimit = Hours where it > 0, "must be above 0"
+pub type Hours = Decimal(2)
+pub type TimeLimit = Hours where it > 0, "must be above 0"
 type Sites = List<Site> where it.size >= 1, "needs at least one loading point"
 
 // Where a loading point is. The travel time is one way, from where the loaders tip their buckets.

@@ -1,0 +1,158 @@
+import arrays
+import ./grid { Ground, Shape }
+import ./plan { Site, TimeLimit }
+import ./rock { Rock }
+
+// A's column is poor and near, and B's is rich and far. With no spread, chance plays no part.
+fn two_columns(rule: Rule, loaders: Int = 1, hours: TimeLimit? = none) -> Outcome {
+  plan = Plan {
+    points: [
+      Site { name: "A", x: 1, y: 1, z: 1, travel_seconds: 3 },
+      Site { name: "B", x: 2, y: 1, z: 1, travel_seconds: 10 },
+    ],
+    cutoff: 30,
+    recent_buckets: 1,
+    bucket_blocks: 1,
+    spread: 0,
+    loaders,
+    loading_seconds: 10,
+    hours,
+  }
+
+  run(grid.parse("40 60\n\n40 60"), plan, rule, 1)
+}
+
+fn timetable(outcome: Outcome) -> Text {
+  outcome.draws.map(draw => "{Char('A' + u8(draw.point))}{draw.second}").join(" ")
+}
+
+test "one loader alternates, or finishes the richer point first" {
+  expect timetable(two_columns(:even)) == "A3 B26 A49 B72 A95 B118"
+  expect timetable(two_columns(:richest)) == "A3 B26 B56 B86 A109 A125"
+  expect two_columns(each(Rule.all)).seconds == 138
+}
+
+test "loaders work at the same time, but one to a tunnel" {
+  loaders = each(2, 3, Int.max_value())
+  expect timetable(two_columns(:richest, loaders)) == "A3 B10 A19 A35 B40 B70"
+  expect timetable(two_columns(:even, loaders)) == "A3 B10 A19 B40 A43 B70"
+}
+
+test "no loader sets out after the time limit, but one that has left finishes its trip" {
+  outcome = two_columns(:even, hours: 0.01)
+  expect timetable(outcome) == "A3 B26" and outcome.seconds == 46
+  expect outcome.points.all(point => point.is_open())
+}
+
+type Few = Int where 1 <= it <= 3
+type Moments = u32 where it <= 4
+
+// A small mine, with a point for each travel time. Its rock is made from the seed.
+data Case {
+  seed: u32,
+  rule: Rule,
+  travel: [Moments; 3],
+  loading: Moments,
+  loaders: Few,
+  recent_buckets: Few,
+  bucket_blocks: Few,
+  has_time_limit: Bool,
+}
+
+fn Case.grid(self) -> Grid {
+  var rng = random.new(@seed)
+  cells = List.filled_by(60, i => match rng.below(6) {
+    0 if i < 54 => Ground.solid
+    1 => :broken(Rock { kind: :waste, grade: 10 })
+    else => :broken(Rock { kind: :ore, grade: rng.choice<rock.Grade>([30, 45, 60]) else 30 })
+  })
+
+  Grid { shape: Shape { x: 3, y: 2, z: 10 }, cells }
+}
+
+fn Case.plan(self) -> Plan {
+  Plan {
+    points: List.filled_by(3, at => {
+      Site { name: "{at}", x: 1 + at, y: 1 + at % 2, z: 1, travel_seconds: @travel[at] }
+    }),
+    cutoff: 30,
+    recent_buckets: @recent_buckets,
+    bucket_blocks: @bucket_blocks,
+    loaders: @loaders,
+    loading_seconds: @loading,
+    hours: if @has_time_limit { 0.01 } else { none },
+  }
+}
+
+// The model. It's given each point's bucket grades and nothing of the cave, so if it draws in the
+// same order, dispatch can't have used anything else.
+data ModelPoint {
+  grades: List<F64> = [],
+  is_closed: Bool = false,
+  scoop_at: Int = -1,
+  free_at: Int = 0,
+}
+
+fn ModelPoint.average(self, count: Size) -> F64 {
+  recent = @grades.last_items(count)
+  if recent.is_empty() { F64.infinity() } else { recent.sum() / F64(recent.size) }
+}
+
+fn model_choice(points: [ModelPoint], case: Case, now: Int) -> Int? {
+  free = [0, 1, 2].filter(at => not points[at].is_closed and points[at].free_at <= now)
+  if case.rule is :richest {
+    return free.sorted_by(at => -points[at].average(case.recent_buckets)).first()
+  }
+
+  free.first_where(at => {
+    points.all(other => other.is_closed or other.grades.size >= points[at].grades.size)
+  })
+}
+
+fn model_draws(case: Case, buckets: [List<rock.Assay>]) -> List<Draw> {
+  var points = List.filled(3, ModelPoint {}), draws = List<Draw>()
+  for now in 0..1000 {
+    for at in 0..3 {
+      edit point = points[at]
+      if point.scoop_at != now { continue }
+      bucket = buckets[at][point.grades.size]
+      draws.push(Draw { point: at, second: now })
+
+      // Full buckets are the same size, so their iron stands for their grade, with no rounding.
+      point.grades.push(F64(bucket.iron))
+      point.is_closed = bucket.blocks < case.bucket_blocks
+        or (point.grades.size >= case.recent_buckets
+          and point.average(case.recent_buckets) < F64(3000 * case.bucket_blocks))
+    }
+
+    if case.has_time_limit and now >= 36 { continue }
+    while points.count(point => point.free_at > now) < case.loaders {
+      at = model_choice(points, case, now) else break
+      points[at].scoop_at = now + case.travel[at]
+      points[at].free_at = now + 2 * case.travel[at] + case.loading
+    }
+  }
+
+  draws
+}
+
+test "matches a model that ticks each second and sees only bucket grades" (drawn: Case) {
+  // The model's clock can't show a trip that takes no time. The next test has those.
+  case = Case { ..drawn, travel: arrays.map(drawn.travel, seconds => max(seconds, 1)) }
+  outcome = run(case.grid(), case.plan(), case.rule, case.seed)
+  expect outcome.draws == model_draws(case, outcome.points.map(point => point.buckets))
+}
+
+test "a run ends with every point closed, and its records match the cave's buckets" (case: Case) {
+  outcome = run(case.grid(), case.plan(), case.rule, case.seed)
+  expect case.has_time_limit or outcome.points.all(point => not point.is_open())
+  expect outcome.draws.size == outcome.cave.buckets.size
+  var records = List.filled(3, List<rock.Assay>())
+  for i, bucket in outcome.cave.buckets {
+    iron = bucket.sum(id => outcome.cave.rocks[id].grade.units)
+    records[outcome.draws[i].point].push(rock.Assay { blocks: bucket.size, iron })
+  }
+
+  expect records == outcome.points.map(point => point.buckets)
+  expect outcome == run(case.grid(), case.plan(), case.rule, case.seed)
+}
