@@ -1,17 +1,23 @@
-// oredraw GRID
+// oredraw GRID PLAN
 //
 // This module reads the files and prints. The others only compute.
 import cli
 import io
 import system
+import ./dispatch { Rule }
 import ./grid { Grid }
+import ./plan { Plan }
+import ./report
+import ./simulation
 
-// Reads a cave's block grid.
+// Draws ore from a cave evenly, and again by chasing the richest point, and compares the results.
 data Options {
-  grid: cli.File,  // the blocks of the cave
+  grid: cli.File,  // the blocks of the cave, as text
+  plan: cli.File,  // the loading points, travel times and cutoff, as JSON
+  seed: Int = 1,   // decides how the voids wander
 }
 
-Options is cli.Cli { grid as "GRID" }
+Options is cli.Cli { grid as "GRID", plan as "PLAN" }
 
 // A mistake in what the planner supplied.
 type BadInput { message: Text }
@@ -25,7 +31,23 @@ fn read_grid(file: cli.File) -> Grid {
   grid.parse(text) catch e { fail BadInput { message: "{file}: {e.message()}" } }
 }
 
-fn output(options: Options) -> Text { "Grid: {read_grid(options.grid).shape}\n" }
+fn read_plan(file: cli.File, grid: Grid) -> Plan {
+  text = read_text(file)
+  plan.parse(text, grid) catch e { fail BadInput { message: "{file}: {e.message}" } }
+}
+
+fn output(options: Options) -> Text {
+  grid = read_grid(options.grid)
+  plan = read_plan(options.plan, grid)
+  outcomes = Rule.all.map(rule => simulation.run(grid, plan, rule, options.seed))
+  var parts: List<Text> = [
+    report.heading(outcomes[0], plan, options.seed),
+    report.totals(outcomes),
+    report.progress(outcomes),
+  ]
+  for outcome in outcomes { parts.push(report.points(outcome, plan)) }
+  parts.join("\n")
+}
 
 fn main() -> u8 {
   options = cli.read<Options>("oredraw") catch e { return cli.report(e) }

@@ -3,9 +3,11 @@
 set -e
 
 printf 'w w\n\n60 #\n' > grid
-"$PROGRAM" grid | grep -q '2 x 1 x 2'
+echo '{"cutoff": 30, "points": [{"name": "A", "x": 1, "y": 1, "z": 1, "travel_seconds": 30}]}' > plan
+"$PROGRAM" grid plan > out
+grep -q '^Recovery  *100.0%  *100.0%$' out
 
 code=0
-"$PROGRAM" missing 2> err || code=$?
+"$PROGRAM" missing plan 2> err || code=$?
 test "$code" = 2
 grep -q 'no such file or folder' err

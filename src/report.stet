@@ -1,0 +1,114 @@
+// The tables that compare the rules.
+import unicode
+import ./dispatch { Rule }
+import ./plan { Plan }
+import ./point { Status }
+import ./simulation { Outcome }
+import ./tally { Ratio, Tally, haul_where }
+
+pub table title(rule: Rule) -> Str {
+  :even    => "Even"
+  :richest => "Richest"
+}
+
+table describe(status: Status) -> Str {
+  :open         => "still open"
+  :below_cutoff => "closed: below cutoff"
+  :dry          => "closed: ran dry"
+}
+
+type Tenths = Decimal(1)
+
+pub fn percent(ratio: Ratio) -> Text {
+  if ratio.whole == 0 { return "-" }
+  tenths = ratio.part.mul_div(1000, ratio.whole, :half_up) else panic("a part is within its whole")
+  "{Tenths.units(tenths)}%"
+}
+
+fn clock(seconds: Int) -> Text {
+  "{seconds / 3600}:{(seconds / 60 % 60).zero_pad(2)}:{(seconds % 60).zero_pad(2)}"
+}
+
+// Lines up rows that each have a label and then numbers.
+pub fn number_table(rows: [List<Text>]) -> Text {
+  unicode.format_table(rows, List.filled_by(rows[0].size, i => if i == 0 { :left } else { :right }))
+}
+
+pub fn heading(outcome: Outcome, plan: Plan, seed: Int) -> Text {
+  ore = Tally(outcome).ore.with_noun("block", "blocks")
+  points = plan.points.size.with_noun("point", "points")
+  loaders = plan.loaders.with_noun("loader", "loaders")
+  recent = plan.recent_buckets.with_noun("bucket", "buckets")
+  limit = if plan.hours is some(hours) { ", time limit {hours} h" } else { "" }
+  "Cave: {outcome.cave.shape} cells, with {ore} of ore\n"
+    + "Plan: {points}, {loaders}, cutoff {plan.cutoff}% over {recent}{limit}, seed {seed}\n"
+}
+
+fn row(label: Str, tallies: [Tally], cell: fn(Tally) -> Text) -> List<Text> {
+  ["{label}"] + tallies.map(cell)
+}
+
+pub fn totals(outcomes: [Outcome]) -> Text {
+  tallies = outcomes.map(outcome => Tally(outcome))
+  number_table([
+    ["Totals"] + outcomes.map(outcome => "{title(outcome.rule)}"),
+    row("Recovery", tallies, each => percent(each.recovery())),
+    row("Dilution", tallies, each => percent(each.drawn.dilution())),
+    row("Grade drawn", tallies, each => percent(each.drawn.grade())),
+    row("Ore blocks recovered", tallies, each => each.drawn.ore.with_commas()),
+    row("Ore blocks stranded", tallies, each => each.stranded.with_commas()),
+    row("Waste blocks drawn", tallies, each => each.drawn.waste.with_commas()),
+    row("Buckets", tallies, each => each.drawn.buckets.with_commas()),
+    row("Time", tallies, each => clock(each.seconds)),
+  ])
+}
+
+// Rules that end alike can differ on the way, so this compares them at each quarter of the longer
+// run.
+pub fn progress(outcomes: [Outcome]) -> Text {
+  ore = Tally(outcomes[0]).ore
+  end = outcomes.map(outcome => outcome.seconds).max()
+    else panic("there's an outcome for each rule")
+  var header: List<Text> = ["So far"]
+  for outcome in outcomes {
+    header.append(["{title(outcome.rule)}: recovery", "dilution"])
+  }
+
+  var rows: List<List<Text>> = [header]
+  for quarter in 1..=4 {
+    second = end * quarter / 4
+    var cells: List<Text> = [clock(second)]
+    for outcome in outcomes {
+      haul = haul_where(outcome, draw => draw.second <= second)
+      cells.append([percent(Ratio { part: haul.ore, whole: ore }), percent(haul.dilution())])
+    }
+
+    rows.push(cells)
+  }
+
+  number_table(rows)
+}
+
+pub fn points(outcome: Outcome, plan: Plan) -> Text {
+  var hauls = List.filled(plan.points.size, tally.Haul {})
+  for i, draw in outcome.draws { hauls[draw.point].add(outcome.cave, outcome.cave.buckets[i]) }
+  var rows: List<List<Text>> = [
+    ["{title(outcome.rule)}, by point", "Buckets", "Ore", "Waste", "Grade", "Status"],
+  ]
+  for at, haul in hauls {
+    rows.push([
+      plan.points[at].name,
+      haul.buckets.with_commas(),
+      haul.ore.with_commas(),
+      haul.waste.with_commas(),
+      percent(haul.grade()),
+      describe(outcome.points[at].status),
+    ])
+  }
+
+  unicode.format_table(rows, [:left, :right, :right, :right, :right, :left])
+}
+
+expect percent(Ratio { part: 2, whole: 3 }) == "66.7%"
+expect percent(Ratio { part: 0, whole: 0 }) == "-"
+expect clock(100 * 3600 + 65) == "100:01:05"

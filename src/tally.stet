@@ -1,0 +1,54 @@
+// Counts what a run drew and what it left behind.
+import ./cave { BlockId, Cave, Cell }
+import ./simulation { Draw, Outcome }
+
+// A part of a whole, which may be empty.
+pub data Ratio { part: Int, whole: Int }
+
+// What's in some buckets: their blocks of each kind, and their iron as an Assay counts it.
+pub data Haul { buckets: Int = 0, ore: Int = 0, waste: Int = 0, iron: Int = 0 }
+
+pub fn Haul.add(edit self, cave: Cave, bucket: [BlockId]) {
+  @buckets += 1
+  for id in bucket {
+    rock = cave.rocks[id]
+    @iron += rock.grade.units
+    match rock.kind {
+      :ore => @ore += 1
+      :waste => @waste += 1
+    }
+  }
+}
+
+pub fn Haul.dilution(self) -> Ratio { Ratio { part: @waste, whole: @ore + @waste } }
+
+pub fn Haul.grade(self) -> Ratio { Ratio { part: @iron, whole: 10_000 * (@ore + @waste) } }
+
+pub fn haul_where(outcome: Outcome, wanted: fn(Draw) -> Bool) -> Haul {
+  var haul = Haul {}
+  for i, draw in outcome.draws {
+    if wanted(draw) { haul.add(outcome.cave, outcome.cave.buckets[i]) }
+  }
+
+  haul
+}
+
+pub fn holds_ore(cave: Cave, cell: Cell) -> Bool {
+  cell is :block(id) and cave.rocks[id].kind is :ore
+}
+
+// The three counts of ore are made separately, so that a report that doesn't add up is never shown.
+pub data Tally { ore: Int, drawn: Haul, stranded: Int, seconds: Int }
+  where drawn.ore + stranded == ore
+
+pub fn Tally.new(outcome: Outcome) -> Tally {
+  cave = outcome.cave
+  Tally {
+    ore: cave.rocks.count(rock => rock.kind is :ore),
+    drawn: haul_where(outcome, _ => true),
+    stranded: cave.cells.count(cell => holds_ore(cave, cell)),
+    seconds: outcome.seconds,
+  }
+}
+
+pub fn Tally.recovery(self) -> Ratio { Ratio { part: @drawn.ore, whole: @ore } }
