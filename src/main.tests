@@ -27,7 +27,7 @@ fn refusal(message: Str) -> CommandResult {
   CommandResult { exit_code: 2, stderr: "oredraw: {message}\n" }
 }
 
-const tables = """
+const whole_report = """
   Cave: 3 x 1 x 3 cells, with 7 blocks of ore
   Plan: 2 points, 1 loader, cutoff 30.00% over 1 bucket, seed 1
 
@@ -55,11 +55,38 @@ const tables = """
   A                        2    1      1  25.0%  closed: below cutoff
   B                        3    2      0  60.0%  closed: ran dry
 
+  Cross section at y=1
+  z  Even: 4 stranded  Richest: 4 stranded
+  3  ·#█               ·#█
+  2  · █               · █
+  1  ▲▲█               ▲▲█
+  x  1                 1
+
+  Cross section at x=1
+  z  Even: 1 stranded  Richest: 1 stranded
+  3  ·                 ·
+  2  ·                 ·
+  1  ▲                 ▲
+  y  1                 1
+
+  █ stranded ore   · waste   # solid rock   ▲ loading point   (a blank is a void)
+
   """
 
 test "a whole report" with scenarios {
   with_tool(() => {
-    expect run_command("grid plan") == CommandResult { stdout: tables }
+    expect run_command("grid plan") == CommandResult { stdout: whole_report }
+  })
+}
+
+test "the planner can choose the cross sections" with scenarios {
+  with_tool(() => {
+    report = run_command("grid plan --section z=2 --section x=3").stdout
+    expect report.lines().filter(line => line.starts_with("Cross"))
+      == ["Cross section at z=2", "Cross section at x=3"]
+    expect run_command("grid plan --section y=2")
+      == refusal("--section y=2 is outside the grid, which is 3 x 1 x 3")
+    expect run_command("grid plan --section top").stderr.contains("must be x=N, y=N or z=N")
   })
 }
 
