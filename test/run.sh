@@ -1,13 +1,21 @@
 #!/bin/sh
-# Tries the built program, $PROGRAM, from an empty folder.
+# Tries the built program, $PROGRAM, on the example. It runs in an empty folder.
 set -e
+example="$(dirname "$0")/../example"
 
-printf 'w w\n\n60 #\n' > grid
-echo '{"cutoff": 30, "points": [{"name": "A", "x": 1, "y": 1, "z": 1, "travel_seconds": 30}]}' > plan
-"$PROGRAM" grid plan > out
-grep -q '^Recovery  *100.0%  *100.0%$' out
+draw() { "$PROGRAM" "$example/cave.txt" "$example/plan.json" "$@"; }
+
+# A seed gives the same report on every run and machine.
+draw > first
+draw --seed 1 > second
+cmp first second
+grep -q '^Recovery  *52.2%  *53.3%$' first
+grep -q '^Dilution  *14.2%  *14.6%$' first
+
+draw --seed 2 > other
+grep -q '^Recovery  *51.1%  *50.5%$' other
 
 code=0
-"$PROGRAM" missing plan 2> err || code=$?
+"$PROGRAM" missing "$example/plan.json" 2> err || code=$?
 test "$code" = 2
 grep -q 'no such file or folder' err
