@@ -9,6 +9,7 @@ import ./grid { Grid }
 import ./plan { Plan }
 import ./report
 import ./section { Section }
+import ./series { Runs }
 import ./simulation
 
 // Draws ore from a cave evenly, and again by chasing the richest point, and compares the results.
@@ -16,6 +17,7 @@ data Options {
   grid: cli.File,           // the blocks of the cave, as text
   plan: cli.File,           // the loading points, travel times and cutoff, as JSON
   seed: Int = 1,            // decides how the voids wander
+  runs: Runs = 1,           // also compare the rules over this many seeds, counting up from --seed
   sections: List<Section>,  // show this cross section, such as y=3, in place of the usual two
 }
 
@@ -53,11 +55,12 @@ fn output(options: Options) -> Text {
   plan = read_plan(options.plan, grid)
   sections = choose_sections(options.sections, grid, plan)
   outcomes = Rule.all.map(rule => simulation.run(grid, plan, rule, options.seed))
-  var parts: List<Text> = [
-    report.heading(outcomes[0], plan, options.seed),
-    report.totals(outcomes),
-    report.progress(outcomes),
-  ]
+  var parts: List<Text> = [report.heading(outcomes[0], plan, options.seed), report.totals(outcomes)]
+  if options.runs > 1 {
+    parts.push(series.compare(grid, plan, options.seed, options.runs))
+  }
+
+  parts.push(report.progress(outcomes))
   for outcome in outcomes { parts.push(report.points(outcome, plan)) }
   for each in sections { parts.push(each.draw(outcomes, plan)) }
   parts.push(section.legend)

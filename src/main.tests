@@ -90,6 +90,15 @@ test "the planner can choose the cross sections" with scenarios {
   })
 }
 
+test "any seed can start a series of runs" with scenarios {
+  with_tool(() => {
+    seed = each(Int.min_value(), 0, Int.max_value())
+    report = run_command("grid plan --runs 3 --seed {seed}").stdout.words().list().join(" ")
+    expect report.contains("Over 3 seeds Even Richest Recovery, overall 42.9% 42.9%")
+    expect run_command("grid plan --runs 0").exit_code == 2
+  })
+}
+
 test "a cave with no ore has no recovery" with scenarios {
   with_tool(() => {
     write_file("grid", "w w")

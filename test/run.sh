@@ -15,6 +15,10 @@ grep -q '^Dilution  *14.2%  *14.6%$' first
 draw --seed 2 > other
 grep -q '^Recovery  *51.1%  *50.5%$' other
 
+# A series is made of those same runs.
+draw --runs 2 > series
+grep -q '^Recovery, range  *51.1% to 52.2%  *50.5% to 53.3%$' series
+
 code=0
 "$PROGRAM" missing "$example/plan.json" 2> err || code=$?
 test "$code" = 2
