@@ -20,3 +20,25 @@
 5. The comparison is fair and can be repeated: both rules start from the same cave, and the same
    files and seed give the same report.
 6. The report adds up: the ore recovered and the ore stranded are all the ore that there was.
+
+## Other rules
+- An average that's exactly the cutoff keeps a point open.
+- A point that can't fill a bucket closes as dry. That last bucket is counted, even if it's empty.
+- When a rule ranks points equally, the one that's first in the plan gets the loader. Loaders that
+  arrive in the same second scoop in that order too.
+- A loader scoops as it arrives, and holds its tunnel until it's back at the tip. Travel times decide
+  when things happen, but no rule ranks points by them.
+- A trip that has begun when the plan's hours are up is finished, and its bucket counts.
+- A block can't slide between two solid cells that meet at an edge. The grid's sides and floor act as
+  solid rock.
+- Beside a wall or under a roof, a void chooses among the blocks that can fall, in their usual
+  proportions.
+- Each point has its own random numbers, by its place in the plan, so reordering the points changes
+  the run.
+- Ore and waste are what the grid calls them, whatever their grades. All ore that's still in the
+  grid at the end counts as stranded, even over a point that the time limit left open.
+- A cross section's count includes any ore in the cells that its ▲ marks hide.
+- Two points can't share a name or a cell, and an unknown field in the plan is refused.
+- Times are whole seconds, below 2^32. The cutoff's lower bound and the two limits of 1,000 are there
+  because waste never runs out, so a point could otherwise be drawn without end.
+- With `--runs`, "overall" pools the blocks of every run, and a tied run is won by neither rule.

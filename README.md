@@ -1,4 +1,118 @@
 # oredraw
 
-Simulates broken rock trickling toward underground loading points, and compares two rules for
-dispatching the loaders.
+Simulates broken rock trickling toward underground loading points, bucket by bucket. It works the
+same cave under two dispatch rules, and reports the ore recovered, the waste mixed in, and where ore
+is left stranded.
+
+    stet build -o tmp/oredraw
+    tmp/oredraw example/cave.txt example/plan.json
+    tmp/oredraw example/cave.txt example/plan.json --seed 7 --runs 100 --section z=5
+
+```text
+Totals                    Even   Richest
+Recovery                 52.2%     53.3%
+Dilution                 14.2%     14.6%
+Grade drawn              48.9%     48.6%
+…
+
+Cross section at y=3
+ z  Even: 177 stranded                 Richest: 169 stranded
+…
+18  #·······························#  #·······························#
+17  #██····························█#  #██····························█#
+16  #██····························█#  #██····························█#
+15  #███···········█···█···········█#  #███···········█···············█#
+14  #██···········███··············█#  #██···········██···············█#
+13  #███··········██··············██#  #███··········███·············██#
+12  #███·········███····█···········#  #███·········███················#
+11  #████········####··█···········█#  #████········####···█··········█#
+10  #███·········####···█····█··█··█#  #███·········####····█······█··█#
+ 9  ##████········  ···███··██····█·#  ##████········  ██·███···█····█·#
+ 8  ##███········████·█·██···█····██#  ##███···█··········███···█····██#
+ 7  ##███···██···███··███████····█·█#  ##███···█····██·····██████···█·█#
+ 6  ###█··█······█·█·████···████··██#  ###█······█·█·██·█·██····███··██#
+ 5  ###███··███··████·███··███···███#  ###███·███··███·····█··████··███#
+ 4  ###██··███···███··███·█···██████#  ###███··███··████·███·█··█··████#
+ 3  ####█·····█··███···█████·███·███#  ####█··█·██··█████·█████·███·███#
+ 2  ####██·████·██████·████████···██#  ####██·██████████··████████···██#
+ 1  ######▲####▲#####▲#####▲####▲####  ######▲####▲#####▲#####▲####▲####
+ x  1   5    10   15   20   25   30    1   5    10   15   20   25   30
+
+█ stranded ore   · waste   # solid rock   ▲ loading point   (a blank is a void)
+```
+
+**Recovery** is the share of the ore blocks that were drawn. **Dilution** is the share of the drawn
+blocks that were waste. Chance can outweigh the rule in one run, so use `--runs` before you pick
+one: over 100 seeds, the example is nearly a tie.
+
+| Option | |
+|-|-|
+| `--seed N` | Decides how the voids wander. It's 1 by default. |
+| `--runs N` | Adds a table that compares the rules over N seeds, counting up from `--seed`. The rest of the report is of the first. |
+| `--section y=3` | Shows this cross section, at an x, a y or a z, and can be repeated. Without it you get the two upright ones through the first point. |
+
+It exits with 2 for a mistake in a file or an option, and with 3 if it can't write the report.
+
+## The grid
+A text file lists the levels from the top down, with a blank line between them. In a level, each
+line is one y and each word is one x. All three coordinates count from 1, and z=1 is the bottom.
+
+```text
+// z=2
+#  w   w4
+#  58  w
+
+// z=1
+#  62.5  60
+#  #     61
+```
+
+`#` is solid rock, a number is broken ore with that percentage of iron, `w` is barren waste, and
+`w4` is waste with 4% iron. A grade has at most two decimals. `//` starts a comment.
+
+## The plan
+A JSON file, such as [example/plan.json](example/plan.json).
+
+| Field | Default | Meaning |
+|-|-|-|
+| `points` | required | Each has a `name`, the `x`, `y` and `z` of a cell of broken rock, and `travel_seconds`, one way from where the loaders tip. |
+| `cutoff` | required | A point closes when its recent buckets average below this percentage of iron. It has to be above 0. |
+| `recent_buckets` | 5 | How many buckets count as recent, from 1 to 1,000. |
+| `bucket_blocks` | 4 | How many blocks fill a bucket, from 1 to 1,000. |
+| `spread` | 40 | The chance in percent, from 0 to 99, that a rising void steps sideways at a level. More gives wider funnels. |
+| `loaders` | 1 | How many loaders there are. A point's tunnel takes one at a time. |
+| `loading_seconds` | 60 | What a trip takes besides the driving. |
+| `hours` | none | No loader sets out after this long. Without it, a run lasts until every point has closed. |
+
+## How it works
+Each block that's scooped leaves a void. A block falls into it from the level above, either from
+straight overhead or from one of that cell's four neighbors, and so the void rises. It stops if it's
+trapped under solid rock. If it reaches the top level, barren waste sinks in to fill it.
+
+- **Even** sends a free loader to an open point that has given the fewest buckets.
+- **Richest** tries each point once, and then sends a free loader to the free point whose recent
+  buckets have the highest average.
+
+A million cells with 100 points take about 4 seconds and 90 MB. Ten million with 900 points take
+about a minute and a half and 800 MB. [NOTES.md](NOTES.md) has the finer rules.
+
+## What's proved, and what isn't
+Proved, for every input:
+- Every block, including waste that has sunk in, is either in the grid or in exactly one bucket.
+  Scooping never changes a block's grade.
+- Solid rock never moves.
+- A point closes as soon as its recent buckets average below the cutoff or one comes up short, and
+  for no other reason. It stays closed, no loader is sent to it, and it records no more buckets.
+  That each scooped bucket is recorded at the right point is only tested.
+- Even drawing never picks a point while another open one has given fewer buckets.
+- Both rules pick only an open point with a free tunnel, and they do pick one if any point is open
+  and no loader is out.
+
+Dispatch can't look into the rock, because it's only handed the points' drawn buckets and which
+tunnels are in use. A test also gets the same order of buckets from a model that sees only those.
+
+Checked on every run: the ore recovered and the ore stranded add up to all the ore.
+
+Only tested: reading the files, the odds of a void's steps, that no block passes through solid rock
+or hangs over a void, which point is the richest, the loaders' timing, that a run ends, that a seed
+repeats, and the report's other figures and its pictures.
