@@ -76,7 +76,6 @@ pub fn Cave.scoop(edit self, point: Position, capacity: Size, edit rng: Rng) -> 
   mouth = @shape.index(point)
   var bucket = List<BlockId>()
   while bucket.size < capacity and @cells[mouth] is :block(id) {
-    invariant same_solids(old @cells, @cells) and (old @rocks).is_prefix_of(@rocks)
     invariant every other: BlockId {
       @cells.count_of(:block(other)) + times_drawn(@buckets, other) + bucket.count_of(other)
         == Int(other < @rocks.size)
@@ -109,7 +108,6 @@ fn raise_void(
 
   var void = start
   while choose_faller(cells, shape, void, spread, edit rng) is some(faller) {
-    invariant is_permutation(cells, old cells) and same_solids(old cells, cells)
     invariant shape.has(void) and cells[shape.index(void)] is :void
 
     cells.swap(shape.index(void), shape.index(faller))

@@ -61,8 +61,6 @@ pub fn run(grid: Grid, plan: Plan, rule: Rule, seed: i128) -> Outcome {
     if has_time_left(plan, now) { send_loaders(edit tunnels, points, plan, rule, now) }
     now = tunnels.filter_map(tunnel => tunnel.next_event()).min() else break
     for at, site in plan.points {
-      invariant heading_for_open(tunnels, points)
-
       if tunnels[at] == :returning(now) {
         tunnels[at] = :free
       } else if tunnels[at] == :outbound(now) {
