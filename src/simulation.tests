@@ -1,4 +1,3 @@
-import arrays
 import ./grid { Ground, Shape }
 import ./plan { Site, TimeLimit }
 import ./rock { Rock }
@@ -138,7 +137,8 @@ fn model_draws(case: Case, buckets: [List<rock.Assay>]) -> List<Draw> {
 
 test "matches a model that ticks each second and sees only bucket grades" (drawn: Case) {
   // The model's clock can't show a trip that takes no time. The next test has those.
-  case = Case { ..drawn, travel: arrays.map(drawn.travel, seconds => max(seconds, 1)) }
+  var case = drawn
+  for edit seconds in case.travel { seconds = max(seconds, 1) }
   outcome = run(case.grid(), case.plan(), case.rule, case.seed)
   expect outcome.draws == model_draws(case, outcome.points.map(point => point.buckets))
 }
