@@ -103,6 +103,8 @@ fn Section.panel(self, outcome: Outcome, points: Set<Position>) -> List<Text> {
 const max_width_side_by_side = 45
 
 pub fn Section.draw(self, outcomes: [Outcome], plan: Plan) -> Text {
+  require @is_within(outcomes[0].cave.shape)
+
   shape = outcomes[0].cave.shape
   points = Set.of(plan.points.map(site => site.position()))
   panels = outcomes.map(outcome => @panel(outcome, points))

@@ -3,12 +3,16 @@ import ./grid
 import ./plan { Site }
 import ./simulation
 
+// The command refuses such a section before it draws anything.
+type BadSection {}
+
 // Draws one column dry, from the grid's first corner, and pictures what's left.
 fn picture(blocks: Str, section: Str) -> List<Text> {
   site = Site { name: "A", x: 1, y: 1, z: 1, travel_seconds: 1 }
   plan = Plan { points: [site], cutoff: 30, spread: 0 }
   outcomes = Rule.all.map(rule => simulation.run(grid.parse(blocks), plan, rule, 1))
-  chosen = Section.read(section) else panic("the test's section is well formed")
+  chosen = Section.read(section) else fail BadSection {}
+  if not chosen.is_within(outcomes[0].cave.shape) { fail BadSection {} }
   chosen.draw(outcomes, plan).lines().map(line => "{line.trim_end()}")
 }
 
@@ -47,6 +51,10 @@ test "a section at z is laid out like a level of the file" {
 test "wide pictures go one below the other" {
   lines = picture("w ".repeat(46), "y=1")
   expect lines[1] == "z  Even: 0 stranded" and lines[4] == "z  Richest: 0 stranded"
+}
+
+test "a section has to pass through the grid" {
+  expect picture(two_rows, each("x=0", "x=4", "y=0", "y=3", "z=0", "z=4")) fails BadSection {}
 }
 
 expect ruler(16) == "1   5    10   15"
