@@ -5,9 +5,56 @@ import ./rock { Assay }
 
 pub type Rule = even | richest
 
+// Whether Even may draw from this point, because no open one has given fewer buckets.
+pub spec fn is_furthest_behind(point: Point, points: [Point]) -> Bool {
+  every other in points {
+    if other.is_open() { point.buckets.size <= other.buckets.size }
+  }
+}
+
+// Whether Richest prefers a to b. An untried point comes first, and then the higher recent average.
+pub spec fn outranks(a: Point, b: Point) -> Bool {
+  not b.buckets.is_empty()
+    and (a.buckets.is_empty() or a.recent.iron * b.recent.blocks > b.recent.iron * a.recent.blocks)
+}
+
+spec fn is_candidate(rule: Rule, points: [Point], occupied: [Bool], at: Int) -> Bool {
+  0 <= at < points.size
+    and occupied.get(at) == false
+    and points[at].is_open()
+    and (rule is :richest or is_furthest_behind(points[at], points))
+}
+
+// Whether the rule takes the candidate at `a` before a different one at `b`.
+spec fn comes_before(rule: Rule, points: [Point], a: Int, b: Int) -> Bool {
+  require 0 <= a < points.size and 0 <= b < points.size
+
+  match rule {
+    :even => a < b
+    :richest => outranks(points[a], points[b]) or (a < b and not outranks(points[b], points[a]))
+  }
+}
+
+// No candidate among the first `count` points is passed over for `choice`.
+spec fn leads(rule: Rule, points: [Point], occupied: [Bool], choice: Int?, count: Int) -> Bool {
+  every other in 0..count {
+    if is_candidate(rule, points, occupied, other) {
+      choice is some(at)
+        and 0 <= at < points.size
+        and (at == other or comes_before(rule, points, at, other))
+    }
+  }
+}
+
 // Returns the point for a loader that's free, or none if it should wait. Ties go to the first.
 pub fn choose(rule: Rule, points: [Point], occupied: [Bool]) -> Int? {
   require occupied.size == points.size
+
+  // It picks the rule's first candidate, and only keeps a loader waiting if there's none.
+  claim if result is some(at) { is_candidate(rule, points, occupied, at) }
+  claim leads(rule, points, occupied, result, points.size)
+
+  // No loader goes to a closed point, or into a tunnel that's in use.
   claim if result is some(at) {
     0 <= at < points.size and points[at].is_open() and not occupied[at]
   }
@@ -39,8 +86,19 @@ fn least_drawn(points: [Point], occupied: [Bool]) -> Int? {
 }
 
 fn richest(points: [Point], occupied: [Bool]) -> Int? {
+  claim if result is some(at) { is_candidate(:richest, points, occupied, at) }
+  claim leads(:richest, points, occupied, result, points.size)
+
   var best: Int? = none
   for at, point in points {
+    invariant if best is some(leader) {
+      leader < at
+        and is_candidate(:richest, points, occupied, leader)
+        and not points[leader].buckets.is_empty()
+    }
+
+    invariant leads(:richest, points, occupied, best, at)
+
     if not point.is_open() or occupied[at] { continue }
 
     // Nothing is known of a point until it has been tried, and it might be the richest.

@@ -44,15 +44,17 @@ test "no loader sets out after the time limit, but one that has left finishes it
 }
 
 type Few = Int where 1 <= it <= 3
+type Several = Int where 1 <= it <= 50
 type Moments = u32 where it <= 4
+type TravelTimes = List<Moments> where it.size >= 1
 
 // A small mine, with a point for each travel time. Its rock is made from the seed.
 data Case {
   seed: u32,
   rule: Rule,
-  travel: [Moments; 3],
+  travel: TravelTimes,
   loading: Moments,
-  loaders: Few,
+  loaders: Several,
   recent_buckets: Few,
   bucket_blocks: Few,
   has_time_limit: Bool,
@@ -60,18 +62,19 @@ data Case {
 
 fn Case.grid(self) -> Grid {
   var rng = random.new(@seed)
-  cells = List.filled_by(60, i => match rng.below(6) {
-    0 if i < 54 => Ground.solid
+  level = 2 * @travel.size
+  cells = List.filled_by(10 * level, i => match rng.below(6) {
+    0 if i < 9 * level => Ground.solid
     1 => :broken(Rock { kind: :waste, grade: 10 })
     else => :broken(Rock { kind: :ore, grade: rng.choice<rock.Grade>([30, 45, 60]) else 30 })
   })
 
-  Grid { shape: Shape { x: 3, y: 2, z: 10 }, cells }
+  Grid { shape: Shape { x: @travel.size, y: 2, z: 10 }, cells }
 }
 
 fn Case.plan(self) -> Plan {
   Plan {
-    points: List.filled_by(3, at => {
+    points: List.filled_by(@travel.size, at => {
       Site { name: "{at}", x: 1 + at, y: 1 + at % 2, z: 1, travel_seconds: @travel[at] }
     }),
     cutoff: 30,
@@ -98,7 +101,9 @@ fn ModelPoint.average(self, count: Size) -> F64 {
 }
 
 fn model_choice(points: [ModelPoint], case: Case, now: Int) -> Int? {
-  free = [0, 1, 2].filter(at => not points[at].is_closed and points[at].free_at <= now)
+  free = List
+    .filled_by(points.size, at => at)
+    .filter(at => not points[at].is_closed and points[at].free_at <= now)
   if case.rule is :richest {
     return free.sorted_by(at => -points[at].average(case.recent_buckets)).first()
   }
@@ -109,9 +114,9 @@ fn model_choice(points: [ModelPoint], case: Case, now: Int) -> Int? {
 }
 
 fn model_draws(case: Case, buckets: [List<rock.Assay>]) -> List<Draw> {
-  var points = List.filled(3, ModelPoint {}), draws = List<Draw>()
-  for now in 0..1000 {
-    for at in 0..3 {
+  var points = List.filled(case.travel.size, ModelPoint {}), draws = List<Draw>()
+  for now in 0..400 * points.size {
+    for at in 0..points.size {
       edit point = points[at]
       if point.scoop_at != now { continue }
       bucket = buckets[at][point.grades.size]
@@ -136,9 +141,25 @@ fn model_draws(case: Case, buckets: [List<rock.Assay>]) -> List<Draw> {
 }
 
 test "matches a model that ticks each second and sees only bucket grades" (drawn: Case) {
-  // The model's clock can't show a trip that takes no time. The next test has those.
+  // The model's clock can't show a trip that takes no time. The last test has those.
   var case = drawn
   for edit seconds in case.travel { seconds = max(seconds, 1) }
+  outcome = run(case.grid(), case.plan(), case.rule, case.seed)
+  expect outcome.draws == model_draws(case, outcome.points.map(point => point.buckets))
+}
+
+test "matches that model in a mine of forty points" {
+  case = Case {
+    seed: 1,
+    rule: each(Rule.all),
+    travel: List.filled_by(40, at => u32(1 + at % 4)),
+    loading: 2,
+    loaders: each(1, 7, 50),
+    recent_buckets: 2,
+    bucket_blocks: 2,
+    has_time_limit: false,
+  }
+
   outcome = run(case.grid(), case.plan(), case.rule, case.seed)
   expect outcome.draws == model_draws(case, outcome.points.map(point => point.buckets))
 }
@@ -147,7 +168,7 @@ test "a run ends with every point closed, and its records match the cave's bucke
   outcome = run(case.grid(), case.plan(), case.rule, case.seed)
   expect case.has_time_limit or outcome.points.all(point => not point.is_open())
   expect outcome.draws.size == outcome.cave.buckets.size
-  var records = List.filled(3, List<rock.Assay>())
+  var records = List.filled(case.travel.size, List<rock.Assay>())
   for i, bucket in outcome.cave.buckets {
     iron = bucket.sum(id => outcome.cave.rocks[id].grade.units)
     records[outcome.draws[i].point].push(rock.Assay { blocks: bucket.size, iron })
