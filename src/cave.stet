@@ -38,6 +38,90 @@ spec fn same_solids(before: [Cell], after: [Cell]) -> Bool {
   before.size == after.size and every i, cell in before { (cell is :solid) == (after[i] is :solid) }
 }
 
+// What's at a position. Anywhere outside the grid counts as solid.
+pub spec fn cell_at(cells: [Cell], shape: Shape, at: Position) -> Cell {
+  if shape.has(at) { cells.get(shape.place(at)) else :solid } else { :solid }
+}
+
+// A way down goes one level, and at most one cell sideways, through a cell that isn't solid.
+spec fn is_way_down(cells: [Cell], shape: Shape, from: Position, to: Position) -> Bool {
+  from.z == to.z + 1
+    and (from.x - to.x).abs() + (from.y - to.y).abs() <= 1
+    and (cell_at(cells, shape, Position { ..to, z: from.z }) is not :solid
+      or cell_at(cells, shape, Position { ..from, z: to.z }) is not :solid)
+}
+
+spec fn has_fallen(before: [Cell], shape: Shape, block: Cell, to: Position) -> Bool {
+  any from: Position {
+    cell_at(before, shape, from) == block and is_way_down(before, shape, from, to)
+  }
+}
+
+// Each block is where it was, or one way down from there.
+spec fn only_fell(before: [Cell], after: [Cell], shape: Shape) -> Bool {
+  every at: Position {
+    cell = cell_at(after, shape, at)
+    cell is :void or cell == cell_at(before, shape, at) or has_fallen(before, shape, cell, at)
+  }
+}
+
+spec fn share_a_face(a: Position, b: Position) -> Bool {
+  (a.x - b.x).abs() + (a.y - b.y).abs() + (a.z - b.z).abs() == 1
+}
+
+// There's no way into or out of these positions, except through solid rock.
+pub spec fn is_walled_off(cells: [Cell], shape: Shape, region: [Position]) -> Bool {
+  every inside: Position {
+    every outside: Position {
+      if region.has(inside) and not region.has(outside) and share_a_face(inside, outside) {
+        cell_at(cells, shape, inside) is :solid or cell_at(cells, shape, outside) is :solid
+      }
+    }
+  }
+}
+
+pub spec fn is_undisturbed(
+  before: [Cell],
+  after: [Cell],
+  shape: Shape,
+  region: [Position],
+) -> Bool {
+  every at in region { cell_at(after, shape, at) == cell_at(before, shape, at) }
+}
+
+// Nothing has changed anywhere that solid rock walls off from `point`.
+spec fn walls_hold(before: [Cell], after: [Cell], shape: Shape, point: Position) -> Bool {
+  every region: List<Position> {
+    if is_walled_off(before, shape, region) and not region.has(point) {
+      is_undisturbed(before, after, shape, region)
+    }
+  }
+}
+
+spec fn is_reachable(cells: [Cell], shape: Shape, start: Position, end: Position) -> Bool {
+  every region: List<Position> {
+    if is_walled_off(cells, shape, region) and region.has(end) { region.has(start) }
+  }
+}
+
+proof fn same_walls(before: [Cell], after: [Cell], shape: Shape) {
+  require same_solids(before, after)
+  claim every region: List<Position> {
+    if is_walled_off(before, shape, region) { is_walled_off(after, shape, region) }
+  }
+}
+
+proof fn no_way_through_a_wall(cells: [Cell], shape: Shape, from: Position, to: Position) {
+  require is_way_down(cells, shape, from, to)
+  require cell_at(cells, shape, from) is not :solid and cell_at(cells, shape, to) is not :solid
+  claim is_reachable(cells, shape, to, from)
+
+  over = Position { ..to, z: from.z }
+  under = Position { ..from, z: to.z }
+  prove share_a_face(over, to) and share_a_face(from, under)
+  prove from == over or (share_a_face(from, over) and share_a_face(under, to))
+}
+
 pub fn Cave.new(grid: Grid, spread: Spread) -> Cave {
   // The cave starts as the planner drew it.
   claim result.buckets.is_empty() and result.cells.size == grid.cells.size
@@ -73,6 +157,16 @@ pub fn Cave.scoop(edit self, point: Position, capacity: Size, edit rng: Rng) -> 
   claim result.size <= capacity
   claim result == @buckets[@buckets.size - 1].map(id => @rocks[id])
 
+  // A bucket starts with the block at its point, and is never short while there's one left there.
+  claim if capacity > 0 and cell_at(old @cells, @shape, point) is :block(id) {
+    @buckets[@buckets.size - 1].first() == id
+  }
+
+  claim result.size == capacity or cell_at(@cells, @shape, point) is not :block(_)
+
+  // No block passes through solid rock.
+  claim walls_hold(old @cells, @cells, @shape, point)
+
   mouth = @shape.index(point)
   var bucket = List<BlockId>()
   while bucket.size < capacity and @cells[mouth] is :block(id) {
@@ -81,8 +175,13 @@ pub fn Cave.scoop(edit self, point: Position, capacity: Size, edit rng: Rng) -> 
         == Int(other < @rocks.size)
     }
 
+    invariant same_solids(old @cells, @cells) and walls_hold(old @cells, @cells, @shape, point)
+    invariant cell_at(old @cells, @shape, point)
+      == if bucket.is_empty() { cell_at(@cells, @shape, point) } else { :block(bucket[0]) }
+
     bucket.push(id)
     @cells[mouth] = :void
+    proof same_walls(old @cells, @cells, @shape)
     end = raise_void(edit @cells, @shape, point, @spread, edit rng)
     if end.z == @shape.z {
       @cells[@shape.index(end)] = new_block(edit @rocks, barren_waste)
@@ -105,11 +204,22 @@ fn raise_void(
   require cells[shape.index(start)] is :void
   claim is_permutation(cells, old cells) and same_solids(old cells, cells)
   claim shape.has(result) and cells[shape.index(result)] is :void
+  claim only_fell(old cells, cells, shape)
+  claim walls_hold(old cells, cells, shape, start) and is_reachable(old cells, shape, start, result)
 
   var void = start
   while choose_faller(cells, shape, void, spread, edit rng) is some(faller) {
     invariant shape.has(void) and cells[shape.index(void)] is :void
+    invariant same_solids(old cells, cells) and only_fell(old cells, cells, shape)
+    invariant every at: Position {
+      if at.z > void.z { cell_at(cells, shape, at) == cell_at(old cells, shape, at) }
+    }
 
+    invariant walls_hold(old cells, cells, shape, start)
+    invariant is_reachable(old cells, shape, start, void)
+
+    proof no_way_through_a_wall(old cells, shape, faller, void)
+    prove has_fallen(old cells, shape, cell_at(cells, shape, faller), void)
     cells.swap(shape.index(void), shape.index(faller))
     void = faller
   }
@@ -128,7 +238,9 @@ fn choose_faller(
   edit rng: Rng,
 ) -> Position? {
   claim if result is some(faller) {
-    shape.has(faller) and cells[shape.index(faller)] is :block(_)
+    shape.has(faller)
+      and cells[shape.index(faller)] is :block(_)
+      and is_way_down(cells, shape, faller, void)
   }
 
   var weights = [0; 5]

@@ -100,3 +100,28 @@ test "a scoop only disturbs its own chamber, and leaves no block over a void" (
     }
   }
 }
+
+test "a bucket fills a block at a time, and each lets a block drop by one level at most" (
+  seed: u32,
+  spread: Spread,
+  spot: Spot,
+) {
+  var cave_rng = random.new(seed), cave = random_cave(spread, edit cave_rng)
+  var at_once = copy cave, rng = copy cave_rng
+  _ = at_once.scoop(spot.position(), 12, edit cave_rng)
+  for _ in 0..12 {
+    before = copy cave
+    _ = cave.scoop(spot.position(), 1, edit rng)
+    for to in every_position() {
+      if cave.at(to) is :void or cave.at(to) == before.at(to) { continue }
+      if every_position().first_where(at => before.at(at) == cave.at(to)) is some(from) {
+        expect from.z == to.z + 1 and (to.x - from.x).abs() + (to.y - from.y).abs() <= 1
+      } else {
+        expect to.z == 4 and cave.at(to) is :block(id) and cave.rocks[id] == barren_waste
+      }
+    }
+  }
+
+  expect at_once.cells == cave.cells
+  expect at_once.buckets[0] == cave.buckets.flat_map(bucket => bucket)
+}

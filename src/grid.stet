@@ -17,10 +17,27 @@ pub fn Shape.has(self, at: Position) -> Bool {
 }
 
 // Where a cell is in a list of them all, which is in the file's order: the top level comes first.
+pub spec fn Shape.place(self, at: Position) -> Int {
+  opaque
+
+  claim if @has(at) { 0 <= result < @x * @y * @z }
+
+  (@z - at.z) * @y * @x + (at.y - 1) * @x + (at.x - 1)
+}
+
 pub fn Shape.index(self, at: Position) -> Int {
   require @has(at)
+  claim result == @place(at)
 
   ((@z - at.z) * @y + (at.y - 1)) * @x + (at.x - 1)
+}
+
+// No two positions share a cell.
+pub proof fn index_is_unique(shape: Shape, a: Position, b: Position) {
+  require shape.has(a) and shape.has(b)
+
+  about shape.place(a), shape.place(b)
+  claim if shape.place(a) == shape.place(b) { a == b }
 }
 
 pub type Ground = solid | broken(Rock)
