@@ -27,6 +27,8 @@ pub type Cave {
   claim every id: BlockId {
     @cells.count_of(:block(id)) + times_drawn(@buckets, id) == Int(id < @rocks.size)
   }
+  // No block is left hanging where it could fall, so a point that's empty has really run dry.
+  claim is_settled(@cells, @shape, @spread, none)
   // Solid rock never moves, and no block changes what it's made of.
   claim every method {
     same_solids(old @cells, @cells) and (old @rocks).is_prefix_of(@rocks)
@@ -88,6 +90,7 @@ pub fn Cave.scoop(edit self, point: Position, capacity: Size, edit rng: Rng) -> 
     invariant same_solids(old @cells, @cells) and walls_hold(old @cells, @cells, @shape, point)
     invariant cell_at(old @cells, @shape, point)
       == if bucket.is_empty() { cell_at(@cells, @shape, point) } else { :block(bucket[0]) }
+    invariant is_settled(@cells, @shape, @spread, none)
 
     bucket.push(id)
     @cells[mouth] = :void
@@ -112,10 +115,12 @@ fn raise_void(
   edit rng: Rng,
 ) -> Position {
   require cells[shape.index(start)] is :void
+  proved require is_settled(cells, shape, spread, start)
   claim is_permutation(cells, old cells) and same_solids(old cells, cells)
   claim shape.has(result) and cells[shape.index(result)] is :void
   claim only_fell(old cells, cells, shape)
   claim walls_hold(old cells, cells, shape, start) and is_reachable(old cells, shape, start, result)
+  claim is_settled(cells, shape, spread, result) and nothing_can_fall(cells, shape, spread, result)
 
   var void = start
   while choose_faller(cells, shape, void, spread, edit rng) is some(faller) {
@@ -127,6 +132,7 @@ fn raise_void(
 
     invariant walls_hold(old cells, cells, shape, start)
     invariant is_reachable(old cells, shape, start, void)
+    invariant is_settled(cells, shape, spread, void)
 
     proof no_way_through_a_wall(old cells, shape, faller, void)
     prove has_fallen(old cells, shape, cell_at(cells, shape, faller), void)
@@ -152,6 +158,8 @@ fn choose_faller(
       and cells[shape.index(faller)] is :block(_)
       and is_way_down(cells, shape, faller, void)
   }
+
+  claim if result is none { nothing_can_fall(cells, shape, spread, void) }
 
   var weights = [0; 5]
   for i, offset in offsets {

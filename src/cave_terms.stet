@@ -23,6 +23,29 @@ spec fn is_way_down(cells: [Cell], shape: Shape, from: Position, to: Position) -
       or cell_at(cells, shape, Position { ..from, z: to.z }) is not :solid)
 }
 
+// Without spread, blocks only take the straight way down.
+spec fn feeds(cells: [Cell], shape: Shape, spread: Int, from: Position, to: Position) -> Bool {
+  is_way_down(cells, shape, from, to) and (spread > 0 or (from.x == to.x and from.y == to.y))
+}
+
+spec fn nothing_can_fall(cells: [Cell], shape: Shape, spread: Int, to: Position) -> Bool {
+  every from: Position {
+    if feeds(cells, shape, spread, from, to) { cell_at(cells, shape, from) is not :block(_) }
+  }
+}
+
+// Every void is trapped below the top level, apart from one that may still be `rising`. They'll
+// still be trapped once that one has been filled.
+spec fn is_settled(cells: [Cell], shape: Shape, spread: Int, rising: Position?) -> Bool {
+  every at: Position {
+    if cell_at(cells, shape, at) is :void and rising != at {
+      at.z < shape.z
+        and nothing_can_fall(cells, shape, spread, at)
+        and not (rising is some(from) and feeds(cells, shape, spread, from, at))
+    }
+  }
+}
+
 spec fn has_fallen(before: [Cell], shape: Shape, block: Cell, to: Position) -> Bool {
   any from: Position {
     cell_at(before, shape, from) == block and is_way_down(before, shape, from, to)
