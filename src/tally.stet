@@ -1,6 +1,7 @@
 // Counts what a run drew and what it left behind.
 import ./cave { BlockId, Cave, Cell }
-import ./simulation { Draw, Outcome }
+import ./fleet { Draw }
+import ./simulation { Outcome }
 
 // A part of a whole, which may be empty.
 pub data Ratio { part: Int, whole: Int }
