@@ -69,7 +69,7 @@ pub fn Fleet.new(plan: Plan, rule: Rule) -> Fleet {
   points = plan.points.map(_ => Point.new(plan.limits()))
   tunnels = List.filled(points.size, Tunnel.free)
   var fleet = Fleet { plan, rule, points, now: 0, next: none, tunnels }
-  fleet.advance()
+  fleet.advance(from: 0)
   fleet
 }
 
@@ -80,23 +80,27 @@ pub fn Fleet.record(edit self, bucket: Assay) {
   back = @now + @plan.loading_seconds + @plan.points[draw.point].travel_seconds
   @tunnels[draw.point] = :returning(back)
   @next = none
-  @advance()
+  @advance(from: draw.point + 1)
 }
 
-// Lets time pass until a loader is at its point, or the last one is back for good.
-fn Fleet.advance(edit self) {
+// Lets time pass until a loader is at its point, or the last one is back for good. The tunnels
+// before `from` have already had their turn at the present time.
+fn Fleet.advance(edit self, from: Size) {
   proved require @next is none
 
+  var first = from
   loop {
-    if @tunnels.find(:outbound(@now)) is some(point) {
-      @next = Draw { point, second: @now }
-      return
+    for point in first..@tunnels.size {
+      if @tunnels[point] == :returning(@now) {
+        @tunnels[point] = :free
+      } else if @tunnels[point] == :outbound(@now) {
+        @next = Draw { point, second: @now }
+        return
+      }
     }
 
     if has_time_left(@plan, @now) { send_loaders(edit @tunnels, @points, @plan, @rule, @now) }
     @now = first_event(@tunnels) else return
-    for edit tunnel in @tunnels {
-      if tunnel == :returning(@now) { tunnel = :free }
-    }
+    first = 0
   }
 }
