@@ -20,8 +20,36 @@ pub type Fleet {
   pub readonly next: Draw?,
   tunnels: List<Tunnel>,
 }
+  claim @points.size == @plan.points.size and follow_plan(@points, @plan)
   claim heading_for_open(@tunnels, @points)
   claim if @next is some(draw) { @tunnels.get(draw.point) == :outbound(draw.second) }
+  // No more loaders are out than the plan has.
+  claim loaders_out(@tunnels) <= @plan.loaders
+  // Even drawing stays even, however the travel times differ.
+  claim if @rule is :even { are_even(@points) and heading_for_behind(@tunnels, @points) }
+
+// Every point is judged by the plan's own numbers.
+pub spec fn follow_plan(points: [Point], plan: Plan) -> Bool {
+  every point in points {
+    point.limits.cutoff == plan.cutoff
+      and point.limits.recent_buckets == plan.recent_buckets
+      and point.limits.bucket_blocks == plan.bucket_blocks
+  }
+}
+
+// No point is more than one bucket ahead of an open one.
+pub spec fn are_even(points: [Point]) -> Bool {
+  every ahead in points {
+    every behind in points {
+      if behind.status is :open { ahead.buckets.size <= behind.buckets.size + 1 }
+    }
+  }
+}
+
+// Only a time limit can end the work while a point is open.
+pub spec fn Fleet.has_given_up(self) -> Bool {
+  @next is none and @plan.hours is none and any point in @points { point.status is :open }
+}
 
 // What's happening in a point's tunnel, and the second at which it ends.
 type Tunnel = free | outbound(Int) | returning(Int)
@@ -34,6 +62,10 @@ fn Tunnel.next_event(self) -> Int? {
 }
 
 fn first_event(tunnels: [Tunnel]) -> Int? {
+  claim if result is none {
+    every tunnel in tunnels { tunnel is :free }
+  }
+
   var first: Int? = none
   for tunnel in tunnels {
     if tunnel.next_event() is some(second) { first = min(first else second, second) }
@@ -54,11 +86,44 @@ spec fn heading_for_open(tunnels: [Tunnel], points: [Point]) -> Bool {
   }
 }
 
+spec fn heading_for_behind(tunnels: [Tunnel], points: [Point]) -> Bool {
+  every at, point in points {
+    if tunnels.get(at) is some(:outbound(_)) { dispatch.is_furthest_behind(point, points) }
+  }
+}
+
+spec fn loaders_out(tunnels: [Tunnel]) -> Int { tunnels.count(tunnel => tunnel is not :free) }
+
+// No loader has been sent past a free, open point that outranks its own.
+spec fn sent_to_richest(before: [Tunnel], after: [Tunnel], points: [Point]) -> Bool {
+  every sent, chosen in points {
+    every left, passed in points {
+      if before.get(sent) != after.get(sent) and after.get(left) == :free and passed.is_open() {
+        not dispatch.outranks(passed, chosen)
+      }
+    }
+  }
+}
+
 fn send_loaders(edit tunnels: [Tunnel], points: [Point], plan: Plan, rule: Rule, now: Int) {
   claim if heading_for_open(old tunnels, points) { heading_for_open(tunnels, points) }
+  claim loaders_out(tunnels) <= max(loaders_out(old tunnels), plan.loaders)
+  claim if points.any(point => point.is_open()) {
+    any tunnel in tunnels { tunnel is not :free }
+  }
+
+  claim if rule is :even and heading_for_behind(old tunnels, points) {
+    heading_for_behind(tunnels, points)
+  }
+
+  claim if rule is :richest { sent_to_richest(old tunnels, tunnels, points) }
 
   var occupied = tunnels.map(tunnel => tunnel is not :free)
-  for _ in occupied.count(is_occupied => is_occupied)..plan.loaders {
+  for _out in occupied.count(is_occupied => is_occupied)..plan.loaders {
+    invariant occupied.size == tunnels.size and _out == loaders_out(tunnels)
+    invariant every i, tunnel in tunnels { occupied[i] == (tunnel is not :free) }
+    invariant if rule is :richest { sent_to_richest(old tunnels, tunnels, points) }
+
     at = dispatch.choose(rule, points, occupied) else return
     tunnels[at] = :outbound(now + plan.points[at].travel_seconds)
     occupied[at] = true
@@ -66,6 +131,9 @@ fn send_loaders(edit tunnels: [Tunnel], points: [Point], plan: Plan, rule: Rule,
 }
 
 pub fn Fleet.new(plan: Plan, rule: Rule) -> Fleet {
+  claim result.plan == plan and result.rule == rule and not result.has_given_up()
+  claim every point in result.points { point.buckets.is_empty() }
+
   points = plan.points.map(_ => Point.new(plan.limits()))
   tunnels = List.filled(points.size, Tunnel.free)
   var fleet = Fleet { plan, rule, points, now: 0, next: none, tunnels }
@@ -75,6 +143,14 @@ pub fn Fleet.new(plan: Plan, rule: Rule) -> Fleet {
 
 // Records what was in the `next` bucket, and goes on to the one after it.
 pub fn Fleet.record(edit self, bucket: Assay) {
+  claim @plan == old @plan and @rule == old @rule and not @has_given_up()
+
+  // The bucket goes on the record of its own point, and no other.
+  claim every at, point in old @points {
+    is_here = old @next is some(draw) and draw.point == at
+    @points[at].buckets == if is_here { point.buckets + [bucket] } else { point.buckets }
+  }
+
   draw = @next else panic("only a loader that has arrived can scoop")
   @points[draw.point].record(bucket)
   back = @now + @plan.loading_seconds + @plan.points[draw.point].travel_seconds
@@ -87,6 +163,11 @@ pub fn Fleet.record(edit self, bucket: Assay) {
 // before `from` have already had their turn at the present time.
 fn Fleet.advance(edit self, from: Size) {
   proved require @next is none
+  claim @plan == old @plan and @rule == old @rule and @points == old @points
+  claim not @has_given_up()
+  claim before send_loaders(_, points, plan, rule, _) {
+    points == old @points and plan == old @plan and rule == old @rule
+  }
 
   var first = from
   loop {
