@@ -21,7 +21,9 @@ pub type Cave {
   // What each block is made of: first those of the grid, and then the waste that has sunk in.
   pub readonly rocks: List<Rock>,
   pub readonly buckets: List<List<BlockId>>,
-  spread: Spread,
+  // Where each bucket was scooped.
+  pub readonly mouths: ProofOnly<List<Position>> = proof_only([]),
+  pub readonly spread: Spread,
 }
   // Every block is either in the grid or in exactly one bucket, and no others are in either.
   claim every id: BlockId {
@@ -33,10 +35,14 @@ pub type Cave {
   claim every method {
     same_solids(old @cells, @cells) and (old @rocks).is_prefix_of(@rocks)
   }
+  claim every method { @shape == old @shape and @spread == old @spread }
+  // All that sinks in is barren waste.
+  claim every method { only_waste_from(old @rocks.size, @rocks) }
 
 pub fn Cave.new(grid: Grid, spread: Spread) -> Cave {
   // The cave starts as the planner drew it.
   claim result.buckets.is_empty() and result.cells.size == grid.cells.size
+  claim result.shape == grid.shape and result.spread == spread and result.mouths.is_empty()
   claim every i, ground in grid.cells {
     match ground {
       :solid => result.cells[i] is :solid
@@ -66,6 +72,7 @@ pub fn Cave.at(self, position: Position) -> Cell { @cells[@shape.index(position)
 // short if nothing more falls into that cell.
 pub fn Cave.scoop(edit self, point: Position, capacity: Size, edit rng: Rng) -> List<Rock> {
   claim @buckets.size == old @buckets.size + 1 and (old @buckets).is_prefix_of(@buckets)
+  claim @mouths == old @mouths + [point]
   claim result.size <= capacity
   claim result == @buckets[@buckets.size - 1].map(id => @rocks[id])
 
@@ -103,6 +110,7 @@ pub fn Cave.scoop(edit self, point: Position, capacity: Size, edit rng: Rng) -> 
 
   contents = bucket.map(id => @rocks[id])
   @buckets.push(bucket)
+  @mouths = proof_only(@mouths + [point])
   contents
 }
 

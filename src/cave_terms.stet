@@ -6,8 +6,14 @@ spec fn times_drawn(buckets: [List<BlockId>], id: BlockId) -> Int {
   buckets.sum(bucket => bucket.count_of(id))
 }
 
-spec fn same_solids(before: [Cell], after: [Cell]) -> Bool {
+pub spec fn same_solids(before: [Cell], after: [Cell]) -> Bool {
   before.size == after.size and every i, cell in before { (cell is :solid) == (after[i] is :solid) }
+}
+
+pub spec fn only_waste_from(first: Int, rocks: [Rock]) -> Bool {
+  every id, rock in rocks {
+    if id >= first { rock.kind is :waste and rock.grade == 0 }
+  }
 }
 
 // What's at a position. Anywhere outside the grid counts as solid.

@@ -1,29 +1,119 @@
 // Works a cave under one dispatch rule. The fleet says where each bucket is scooped, and the cave
 // says what's in it.
 import random
-import ./cave { Cave }
+import ./cave { BlockId, Cave, Cell }
 import ./dispatch { Rule }
-import ./fleet { Draw, Fleet }
-import ./grid { Grid }
+import ./fleet { Draw, Fleet, are_even, follow_plan }
+import ./grid { Grid, Position }
 import ./plan { Plan }
 import ./point { Point }
-import ./rock
+import ./rock { Assay, Rock }
 
-// `draws` are in the order of the cave's buckets, and `seconds` is when the last loader got back.
-pub data Outcome { rule: Rule, cave: Cave, points: List<Point>, draws: List<Draw>, seconds: Int }
+// `draws` and `assays` are in the order of the cave's buckets, and `seconds` is when the last
+// loader got back.
+pub data Outcome {
+  rule: Rule,
+  cave: Cave,
+  points: List<Point>,
+  draws: List<Draw>,
+  assays: ProofOnly<List<Assay>>,
+  seconds: Int,
+}
+
+spec fn has_solids_of(cells: [Cell], grid: Grid) -> Bool {
+  cells.size == grid.cells.size
+    and every i, ground in grid.cells { (cells[i] is :solid) == (ground is :solid) }
+}
+
+spec fn are_at_their_sites(draws: [Draw], mouths: [Position], plan: Plan) -> Bool {
+  draws.size == mouths.size and every i, mouth in mouths {
+    plan.points.get(draws[i].point) is some(site)
+      and (mouth.x, mouth.y, mouth.z) == (site.x, site.y, site.z)
+  }
+}
+
+spec fn is_assay_of(assay: Assay, bucket: [BlockId], rocks: [Rock]) -> Bool {
+  bucket.all(id => id < rocks.size)
+    and assay.blocks == bucket.size
+    and assay.iron == bucket.sum(id => if id < rocks.size { rocks[id].grade.units } else { 0 })
+}
+
+spec fn are_assays_of(assays: [Assay], buckets: [List<BlockId>], rocks: [Rock]) -> Bool {
+  assays.size == buckets.size
+    and every i, bucket in buckets { is_assay_of(assays[i], bucket, rocks) }
+}
+
+// Waste that sinks in later doesn't change what was in a bucket.
+proof fn assay_lasts(assay: Assay, bucket: [BlockId], rocks: [Rock], later: [Rock]) {
+  claim if rocks.is_prefix_of(later) and is_assay_of(assay, bucket, rocks) {
+    is_assay_of(assay, bucket, later)
+  }
+}
+
+// The assays of the draws from one point, in order.
+spec fn drawn_from(point: Int, draws: [Draw], assays: [Assay]) -> [Assay] {
+  draw = draws.last() else return []
+  assay = assays.last() else return []
+  earlier = drawn_from(point, draws[..draws.size - 1], assays[..assays.size - 1])
+  if draw.point == point { earlier + [assay] } else { earlier }
+}
+
+spec fn are_records_of(points: [Point], draws: [Draw], assays: [Assay]) -> Bool {
+  every at, point in points { point.buckets == drawn_from(at, draws, assays) }
+}
 
 // Runs until every point has closed, or the plan's hours are up.
 pub fn run(grid: Grid, plan: Plan, rule: Rule, seed: i128) -> Outcome {
+  // The solid rock at the end is just where the planner's grid has it.
+  claim result.cave.shape == grid.shape and has_solids_of(result.cave.cells, grid)
+
+  // A point's record is of the buckets that were scooped at its cell, in order, and of no others.
+  claim are_at_their_sites(result.draws, result.cave.mouths, plan)
+  claim result.assays.size == result.draws.size
+  claim are_assays_of(result.assays, result.cave.buckets, result.cave.rocks)
+  claim are_records_of(result.points, result.draws, result.assays)
+
+  // It goes by the plan and the rule that it was given.
+  claim result.rule == rule and result.cave.spread == plan.spread
+  claim result.points.size == plan.points.size and follow_plan(result.points, plan)
+  claim before Cave.scoop(_, _, capacity, _) { capacity == plan.bucket_blocks }
+  claim if rule is :even { are_even(result.points) }
+  claim if plan.hours is none {
+    every point in result.points { point.status is not :open }
+  }
+
   var cave = Cave.new(grid, plan.spread), fleet = Fleet.new(plan, rule), draws = List<Draw>()
 
   // Each point has its own random numbers, so that it gets the same luck under both rules.
   var rngs = List.filled_by(plan.points.size, at => random.stream(seed, at))
+  spec var assays = List<Assay>()
   while fleet.next is some(draw) {
+    invariant fleet.plan == plan and fleet.rule == rule and not fleet.has_given_up()
+    invariant cave.shape == grid.shape and has_solids_of(cave.cells, grid)
+    invariant are_at_their_sites(draws, cave.mouths, plan) and assays.size == draws.size
+    invariant are_assays_of(assays, cave.buckets, cave.rocks)
+    invariant are_records_of(fleet.points, draws, assays)
+
+    spec before = cave
     site = plan.points[draw.point]
     rocks = cave.scoop(site.position(), plan.bucket_blocks, edit rngs[draw.point])
     draws.push(draw)
-    fleet.record(rock.assay(rocks))
+    assay = rock.assay(rocks)
+    fleet.record(assay)
+    prove is_assay_of(assay, cave.buckets[assays.size], cave.rocks)
+    prove every i, bucket in before.buckets { is_assay_of(assays[i], bucket, cave.rocks) } by {
+      assay_lasts(assays[i], bucket, before.rocks, cave.rocks)
+    }
+
+    spec assays = assays + [assay]
   }
 
-  Outcome { rule, cave, points: fleet.points, draws, seconds: fleet.now }
+  Outcome {
+    rule,
+    cave,
+    points: fleet.points,
+    draws,
+    assays: proof_only(assays),
+    seconds: fleet.now,
+  }
 }

@@ -175,5 +175,11 @@ test "a run ends with every point closed, and its records match the cave's bucke
   }
 
   expect records == outcome.points.map(point => point.buckets)
-  expect outcome == run(case.grid(), case.plan(), case.rule, case.seed)
+
+  again = run(case.grid(), case.plan(), case.rule, case.seed)
+  expect again.rule == outcome.rule and again.seconds == outcome.seconds
+  expect again.points == outcome.points and again.draws == outcome.draws
+  expect again.cave.shape == outcome.cave.shape and again.cave.spread == outcome.cave.spread
+  expect again.cave.cells == outcome.cave.cells and again.cave.rocks == outcome.cave.rocks
+  expect again.cave.buckets == outcome.cave.buckets
 }
