@@ -62,8 +62,30 @@ spec fn are_records_of(points: [Point], draws: [Draw], assays: [Assay]) -> Bool 
   every at, point in points { point.buckets == drawn_from(at, draws, assays) }
 }
 
+// These two are only for `replay`, since a claim can't edit a fleet. To a proof, their result is
+// none if the call doesn't return.
+fn started(plan: Plan, rule: Rule) -> Fleet? { Fleet.new(plan, rule) }
+
+fn told(fleet: Fleet, assay: Assay) -> Fleet? {
+  var after = copy fleet
+  after.record(assay)
+  after
+}
+
+// The fleet that comes of being told these assays, with no grid, cave or seed at all.
+spec fn replay(plan: Plan, rule: Rule, assays: [Assay]) -> Fleet? {
+  last = assays.last() else return started(plan, rule)
+  told(try replay(plan, rule, assays[..assays.size - 1]), last)
+}
+
+spec fn follow_from_assays(draws: [Draw], assays: [Assay], plan: Plan, rule: Rule) -> Bool {
+  draws.size == assays.size and every i, draw in draws {
+    replay(plan, rule, assays[..i]) is some(blind) and blind.next == draw
+  }
+}
+
 // Runs until every point has closed, or the plan's hours are up.
-pub fn run(grid: Grid, plan: Plan, rule: Rule, seed: i128) -> Outcome {
+pub fn run(grid: Grid, plan: Plan, rule: Rule, seed: i128) -> Outcome uses nothing {
   // The solid rock at the end is just where the planner's grid has it.
   claim result.cave.shape == grid.shape and has_solids_of(result.cave.cells, grid)
 
@@ -72,6 +94,14 @@ pub fn run(grid: Grid, plan: Plan, rule: Rule, seed: i128) -> Outcome {
   claim result.assays.size == result.draws.size
   claim are_assays_of(result.assays, result.cave.buckets, result.cave.rocks)
   claim are_records_of(result.points, result.draws, result.assays)
+
+  // Dispatch never looks into the rock. Where and when each bucket is scooped follows from the
+  // plan, the rule and the assays of the buckets before it, and so does the end of the run.
+  claim follow_from_assays(result.draws, result.assays, plan, rule)
+  claim replay(plan, rule, result.assays) is some(blind)
+    and blind.next is none
+    and blind.now == result.seconds
+    and blind.points == result.points
 
   // It goes by the plan and the rule that it was given.
   claim result.rule == rule and result.cave.spread == plan.spread
@@ -93,6 +123,8 @@ pub fn run(grid: Grid, plan: Plan, rule: Rule, seed: i128) -> Outcome {
     invariant are_at_their_sites(draws, cave.mouths, plan) and assays.size == draws.size
     invariant are_assays_of(assays, cave.buckets, cave.rocks)
     invariant are_records_of(fleet.points, draws, assays)
+    invariant replay(plan, rule, assays) == fleet
+    invariant follow_from_assays(draws, assays, plan, rule)
 
     spec before = cave
     site = plan.points[draw.point]
