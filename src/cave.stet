@@ -43,6 +43,7 @@ pub fn Cave.new(grid: Grid, spread: Spread) -> Cave {
   // The cave starts as the planner drew it.
   claim result.buckets.is_empty() and result.cells.size == grid.cells.size
   claim result.shape == grid.shape and result.spread == spread and result.mouths.is_empty()
+  claim result.rocks.count(rock => rock.kind is :ore) == grid.ore_blocks()
   claim every i, ground in grid.cells {
     match ground {
       :solid => result.cells[i] is :solid

@@ -46,6 +46,10 @@ pub data Grid { shape: Shape, cells: List<Ground> }
 
 pub fn Grid.at(self, position: Position) -> Ground { @cells[@shape.index(position)] }
 
+pub spec fn Grid.ore_blocks(self) -> Int {
+  @cells.count(ground => ground is :broken(rock) and rock.kind is :ore)
+}
+
 pub type BadGrid =
   | empty
   | bad_block(line: Int, word: Text)

@@ -1,4 +1,5 @@
 // These tests run the real main on a simulated machine.
+import json
 import server/scenarios { CommandResult, run_command, write_file }
 
 // With no spread, each point drains its own column, so the reports can be worked out by hand. A
@@ -125,5 +126,66 @@ test "a mistake in a file is reported with the file's name" with scenarios {
     write_file("grid", "w w\nw\n")
     expect run_command("grid plan")
       == refusal("grid: line 2: this row has 1 block, but the first has 2")
+  })
+}
+
+// Eight levels of 7 x 3 blocks, richer toward one end. Chance and the rule both matter here.
+fn wide_grid() -> Text { "{"40 45 50 w10 55 60 65\n".repeat(3)}\n".repeat(8) }
+
+fn wide_plan(xs: [Int]) -> Text {
+  sites = xs.map(x => plan.Site { name: "Drift{x}", x, y: 2, z: 1, travel_seconds: u32(10 * x) })
+  json.encode(Plan { points: sites, cutoff: 30, recent_buckets: 3, bucket_blocks: 2 })
+}
+
+// The words after the label, on each line that starts with it.
+fn rows_of(report: Str, label: Str) -> List<List<Text>> {
+  report.lines().filter_map(line => (try line.strip_prefix(label)).words().map(word => "{word}"))
+}
+
+fn total(rows: [List<Text>], column: Size) -> Int {
+  rows.sum(row => row[column].to_int() else panic("that column holds counts"))
+}
+
+test "every part of the report agrees with its own rule's totals" with scenarios {
+  with_tool(() => {
+    write_file("grid", wide_grid())
+    write_file("plan", wide_plan([2, 4, 6]))
+    levels = List.filled_by(8, i => "--section z={i + 1}").join(" ")
+    report = run_command("grid plan --seed 3 {levels}").stdout
+    recovered = rows_of(report, "Ore blocks recovered")
+    stranded = rows_of(report, "Ore blocks stranded")
+
+    // If the rules tied, as they do on some seeds, one's figures could stand in for the other's.
+    expect total(recovered, 0) != total(recovered, 1)
+    for rule in 0..2 {
+      expect total(recovered, rule) + total(stranded, rule) == 6 * 3 * 8
+      points = rows_of(report, "Drift")[3 * rule..3 * rule + 3]
+      expect total(points, 1) == total(rows_of(report, "Buckets"), rule)
+      expect total(points, 2) == total(recovered, rule)
+      expect total(points, 3) == total(rows_of(report, "Waste blocks drawn"), rule)
+      expect total(rows_of(report, "y  "), 1 + 3 * rule) == total(stranded, rule)
+      at_the_end = report.split_text("\n\n").list()[2].lines()[4].words().list()
+      expect at_the_end[1 + 2 * rule] == rows_of(report, "Recovery")[0][rule]
+      expect at_the_end[2 + 2 * rule] == rows_of(report, "Dilution")[0][rule]
+    }
+  })
+}
+
+test "both rules get the same luck, so with one point they tie on every seed" with scenarios {
+  with_tool(() => {
+    write_file("grid", wide_grid())
+    write_file("plan", wide_plan([6]))
+    report = run_command("grid plan --runs 20 --seed {each(-5, 1, 77)}").stdout
+    for label in ["Recovery ", "Dilution ", "Grade drawn", "Buckets", "Time"] {
+      row = rows_of(report, label)[0]
+      expect row[0] == row[1]
+    }
+
+    expect rows_of(report, "Recovery, runs won") == [["0", "0"]]
+    expect rows_of(report, "Dilution, runs won") == [["0", "0"]]
+
+    // The seeds differ from each other, so the ties aren't for want of chance.
+    range = rows_of(report, "Recovery, range")[0]
+    expect range[0] != range[2]
   })
 }

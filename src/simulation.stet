@@ -89,6 +89,9 @@ pub fn run(grid: Grid, plan: Plan, rule: Rule, seed: i128) -> Outcome uses nothi
   // The solid rock at the end is just where the planner's grid has it.
   claim result.cave.shape == grid.shape and has_solids_of(result.cave.cells, grid)
 
+  // No ore is made or lost, so the total that a Tally is checked against is the planner's.
+  claim result.cave.rocks.count(each => each.kind is :ore) == grid.ore_blocks()
+
   // A point's record is of the buckets that were scooped at its cell, in order, and of no others.
   claim are_at_their_sites(result.draws, result.cave.mouths, plan)
   claim result.assays.size == result.draws.size
@@ -120,6 +123,7 @@ pub fn run(grid: Grid, plan: Plan, rule: Rule, seed: i128) -> Outcome uses nothi
   while fleet.next is some(draw) {
     invariant fleet.plan == plan and fleet.rule == rule and not fleet.has_given_up()
     invariant cave.shape == grid.shape and has_solids_of(cave.cells, grid)
+    invariant cave.rocks.count(each => each.kind is :ore) == grid.ore_blocks()
     invariant are_at_their_sites(draws, cave.mouths, plan) and assays.size == draws.size
     invariant are_assays_of(assays, cave.buckets, cave.rocks)
     invariant are_records_of(fleet.points, draws, assays)

@@ -43,6 +43,8 @@ pub data Tally { ore: Int, drawn: Haul, stranded: Int, seconds: Int }
   where drawn.ore + stranded == ore
 
 pub fn Tally.new(outcome: Outcome) -> Tally {
+  claim result.ore == outcome.cave.rocks.count(rock => rock.kind is :ore)
+
   cave = outcome.cave
   Tally {
     ore: cave.rocks.count(rock => rock.kind is :ore),
