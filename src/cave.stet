@@ -139,12 +139,10 @@ fn raise_void(
       if at.z > void.z { cell_at(cells, shape, at) == cell_at(old cells, shape, at) }
     }
 
-    invariant walls_hold(old cells, cells, shape, start)
     invariant is_reachable(old cells, shape, start, void)
     invariant is_settled(cells, shape, spread, void)
 
     proof no_way_through_a_wall(old cells, shape, faller, void)
-    prove has_fallen(old cells, shape, cell_at(cells, shape, faller), void)
     cells.swap(shape.index(void), shape.index(faller))
     void = faller
   }

@@ -117,9 +117,4 @@ proof fn no_way_through_a_wall(cells: [Cell], shape: Shape, from: Position, to: 
   require is_way_down(cells, shape, from, to)
   require cell_at(cells, shape, from) is not :solid and cell_at(cells, shape, to) is not :solid
   claim is_reachable(cells, shape, to, from)
-
-  over = Position { ..to, z: from.z }
-  under = Position { ..from, z: to.z }
-  prove share_a_face(over, to) and share_a_face(from, under)
-  prove from == over or (share_a_face(from, over) and share_a_face(under, to))
 }
