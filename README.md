@@ -97,22 +97,43 @@ A million cells with 100 points take about 4 seconds and 90 MB. Ten million with
 about a minute and a half and 800 MB. [NOTES.md](NOTES.md) has the finer rules.
 
 ## What's proved, and what isn't
-Proved, for every input:
-- Every block, including waste that has sunk in, is either in the grid or in exactly one bucket.
-  Scooping never changes a block's grade.
-- Solid rock never moves.
-- A point closes as soon as its recent buckets average below the cutoff or one comes up short, and
-  for no other reason. It stays closed, no loader is sent to it, and it records no more buckets.
-  That each scooped bucket is recorded at the right point is only tested.
-- Even drawing never picks a point while another open one has given fewer buckets.
-- Both rules pick only an open point with a free tunnel, and they do pick one if any point is open
-  and no loader is out.
+These are proved for every grid, plan and seed, of a run that finishes. The proofs start once the
+files have been read, and end before the report is worked out.
 
-Dispatch can't look into the rock, because it's only handed the points' drawn buckets and which
-tunnels are in use. A test also gets the same order of buckets from a model that sees only those.
+**The rock** ([src/cave.stet](src/cave.stet))
+- Every block, including waste that has sunk in, is either in the grid or in exactly one bucket.
+  Scooping never changes a block's grade, and all that sinks in is barren waste. That it only comes
+  in at the top is tested.
+- Solid rock never moves, and a scoop disturbs nothing that solid rock walls off from its point.
+- As a void rises, a block that moves drops exactly one level and at most one cell sideways, and
+  never between two solid cells that meet at an edge. That each block scooped sends up just one void
+  is only tested, and so are the odds of its steps.
+- After a scoop, no block is left where it could fall into a void.
+- A bucket is only short if its point's cell has no block left, and none can fall into it.
+
+**The points and the loaders** ([src/point.stet](src/point.stet),
+[src/dispatch.stet](src/dispatch.stet), [src/fleet.stet](src/fleet.stet))
+- A point closes as soon as its recent buckets average below the plan's cutoff or one comes up short,
+  and for no other reason. It stays closed, no loader is sent to it, and it records no more buckets.
+- Both rules pick only an open point with a free tunnel, and only keep a loader waiting if the rule
+  allows no such point. Ties go to the first in the plan.
+- Even never picks a point while another open one has given fewer buckets. So at no time is a point
+  more than one bucket ahead of an open one.
+- Richest picks an untried point if one is free, and otherwise the free one with the highest recent
+  average.
+- No more loaders are out than the plan has. Their timing is only tested, against a model: that a
+  free one sets out at once, when it arrives and gets back, and the time limit.
+
+**A whole run** ([src/simulation.stet](src/simulation.stet))
+- The solid rock at the end is just where the planner's grid has it, and the cave and its buckets
+  have as many blocks of ore between them as that grid had.
+- A point's record has the size and the iron of each bucket that was scooped at its cell, in order,
+  and nothing else. That no two points share a cell is checked as the plan is read.
+- Dispatch never looks into the rock. Where and when each bucket is scooped, and when the run ends,
+  follow from the plan, the rule, and the size and iron of the earlier buckets, with no grid or seed.
+- Without a time limit, a run doesn't end while a point is open. That it does end is only tested.
 
 Checked on every run: the ore recovered and the ore stranded add up to all the ore.
 
-Only tested: reading the files, the odds of a void's steps, that no block passes through solid rock
-or hangs over a void, which point is the richest, the loaders' timing, that a run ends, that a seed
-repeats, and the report's other figures and its pictures.
+Also only tested: reading the files, that both rules are given the same grid, plan and luck, that a
+seed repeats, and the report's other figures and its pictures.
