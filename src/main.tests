@@ -129,6 +129,14 @@ test "a mistake in a file is reported with the file's name" with scenarios {
   })
 }
 
+test "a grid whose lines end in a lone CR is refused, and not taken for one row" with scenarios {
+  with_tool(() => {
+    write_file("grid", "60 60\r\r60 60\r")
+    expect run_command("grid plan")
+      == refusal("grid: line 1: this line has to end with LF or CR LF")
+  })
+}
+
 // Eight levels of 7 x 3 blocks, richer toward one end. Chance and the rule both matter here.
 fn wide_grid() -> Text { "{"40 45 50 w10 55 60 65\n".repeat(3)}\n".repeat(8) }
 
