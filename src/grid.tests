@@ -24,6 +24,37 @@ test "comments, spacing and Windows files don't change the grid" {
     == parse("1 2\n3 4\n\n5 6\n7 8\n")
 }
 
+type Few = Int where 1 <= it <= 3
+
+// A grid whose blocks count up from 0, with `ending` after each row and `gap` after each level.
+fn numbered_file(shape: Shape, ending: Str, gap: Str) -> Text {
+  var text = ""
+  for row in 0..shape.y * shape.z {
+    text.add(List.filled_by(shape.x, i => "{row * shape.x + i}").join(" ") + ending)
+    if (row + 1) % shape.y == 0 { text.add(gap) }
+  }
+
+  text
+}
+
+test "however its lines end, a grid is read as it was written, or refused" (
+  x: Few,
+  y: Few,
+  z: Few,
+) {
+  // These are Unicode's line breaks, and the CR CR LF that some programs write on Windows.
+  line_break =
+    each("\n", "\r\n", "\r\r\n", "\r", "\u{b}", "\u{c}", "\u{85}", "\u{2028}", "\u{2029}")
+  shape = Shape { x, y, z }
+  text = numbered_file(shape, "{each("", " // note")}{line_break}", line_break) + each("", "\n")
+  grid = parse(text) catch _ {
+    expect not line_break.ends_with("\n")
+    return
+  }
+
+  expect grid == Grid { shape, cells: List.filled_by(x * y * z, i => ore(Percent.units(100 * i))) }
+}
+
 test "a word that isn't a block is refused" {
   word = each("ore", "-1", "100.01", "w101", "ww", "##", "1.234", "6,5", "99999999999999999999")
   expect parse("w w\nw {word}") fails BadGrid.bad_block(2, word)
