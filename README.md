@@ -68,7 +68,8 @@ line is one y and each word is one x. All three coordinates count from 1, and z=
 ```
 
 `#` is solid rock, a number is broken ore with that percentage of iron, `w` is barren waste, and
-`w4` is waste with 4% iron. A grade has at most two decimals. `//` starts a comment.
+`w4` is waste with 4% iron. A grade has at most two decimals. `//` starts a comment. Lines end
+with LF or CR LF.
 
 ## The plan
 A JSON file, such as [example/plan.json](example/plan.json).

@@ -1,4 +1,5 @@
 // The planner's block grid, and the text file that it's read from.
+import unicode
 import ./rock { Grade, Percent, Rock, barren_waste }
 
 // Each coordinate counts from 1, and z is the height.
@@ -52,6 +53,7 @@ pub spec fn Grid.ore_blocks(self) -> Int {
 
 pub type BadGrid =
   | empty
+  | bad_line_end(line: Int)
   | bad_block(line: Int, word: Text)
   | uneven_row(line: Int, found: Int, expected: Int)
   | uneven_level(line: Int, found: Int, expected: Int)
@@ -59,6 +61,7 @@ pub type BadGrid =
 pub fn BadGrid.message(self) -> Text {
   match self {
     :empty => "there are no blocks"
+    :bad_line_end(line) => "line {line}: this line has to end with LF or CR LF"
     :bad_block(line, word) =>
       "line {line}: \"{word}\" isn't a block: write #, w, an ore grade such as 62.5 or a waste "
         + "grade such as w4, from 0 to 100 with at most two decimals"
@@ -83,10 +86,17 @@ fn parse_block(word: Str) -> Ground? {
 
 data Row { line: Int, text: Str }
 
+// A line break that `lines` doesn't split at would join two rows, or hide one in a comment.
+fn has_inner_break(line: Str) -> Bool {
+  unicode.trim(line).chars
+    .any(c => c is '\r' | '\u{b}' | '\u{c}' | '\u{85}' | '\u{2028}' | '\u{2029}')
+}
+
 // Blank lines separate the levels. A line that only holds a comment doesn't.
 fn split_levels(text: Str) -> List<List<Row>> {
   var levels = List<List<Row>>(), level = List<Row>()
   for index, line in text.lines() {
+    if has_inner_break(line) { fail BadGrid.bad_line_end(index + 1) }
     (blocks, comment) = line.cut_text("//")
     if not blocks.is_blank() {
       level.push(Row { line: index + 1, text: blocks })
