@@ -34,7 +34,8 @@ test "a sloping wall one block thick doesn't leak" {
 }
 
 test "a void steps sideways as often as the spread says, and equally in each direction" {
-  start = cave_of("0 1 0\n2 3 4\n0 5 0\n\n0 0 0\n0 0 0\n0 0 0", 40)
+  spread: Spread = each(10, 40, 99)
+  start = cave_of("0 1 0\n2 3 4\n0 5 0\n\n0 0 0\n0 0 0\n0 0 0", spread)
   var counts = [0; 6], rng = random.new(7)
   for _ in 0..10_000 {
     var cave = copy start
@@ -42,7 +43,8 @@ test "a void steps sideways as often as the spread says, and equally in each dir
   }
 
   // 200 is at least four standard deviations of any count.
-  for grade, expected in [0, 1000, 1000, 6000, 1000, 1000] {
+  side = 100 * spread / 4
+  for grade, expected in [0, side, side, 100 * (100 - spread), side, side] {
     expect (counts[grade] - expected).abs() <= 200
   }
 

@@ -43,6 +43,23 @@ test "no loader sets out after the time limit, but one that has left finishes it
   expect outcome.points.all(point => point.is_open())
 }
 
+test "a loader that gets back just as the hours are up stays at the tip" {
+  outcome = two_columns(:even, hours: 0.03)
+  expect timetable(outcome) == "A3 B26 A49 B72 A95" and outcome.seconds == 108
+}
+
+test "each point has luck of its own, so identical chambers give different buckets" {
+  points = List.filled_by(20, at => {
+    Site { name: "{at}", x: 2 + 4 * at, y: 1, z: 1, travel_seconds: 1 }
+  })
+
+  chambers = grid.parse("{"40 50 60 # ".repeat(20)}\n\n".repeat(30))
+  outcome = run(chambers, Plan { points, cutoff: 30, bucket_blocks: 1 }, :even, 1)
+  for point in outcome.points {
+    expect outcome.points.count(other => other.buckets == point.buckets) == 1
+  }
+}
+
 type Few = Int where 1 <= it <= 3
 type Several = Int where 1 <= it <= 50
 type Moments = u32 where it <= 4
