@@ -25,7 +25,8 @@
 - An average that's exactly the cutoff keeps a point open.
 - A point that can't fill a bucket closes as dry. That last bucket is counted, even if it's empty.
 - When a rule ranks points equally, the one that's first in the plan gets the loader. Loaders that
-  arrive in the same second scoop in that order too.
+  arrive in the same second scoop in that order too, but one with no travel time comes after those
+  that were already on their way.
 - A loader scoops as it arrives, and holds its tunnel until it's back at the tip. Travel times decide
   when things happen, but no rule ranks points by them.
 - A trip that has begun when the plan's hours are up is finished, and its bucket counts.

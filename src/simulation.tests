@@ -108,9 +108,11 @@ fn Case.plan(self) -> Plan {
 data ModelPoint {
   grades: List<F64> = [],
   is_closed: Bool = false,
-  scoop_at: Int = -1,
+  scoop_at: Int? = none,
   free_at: Int = 0,
 }
+
+fn ModelPoint.is_busy(self, now: Int) -> Bool { @scoop_at is not none or @free_at > now }
 
 fn ModelPoint.average(self, count: Size) -> F64 {
   recent = @grades.last_items(count)
@@ -120,7 +122,7 @@ fn ModelPoint.average(self, count: Size) -> F64 {
 fn model_choice(points: [ModelPoint], case: Case, now: Int) -> Int? {
   free = List
     .filled_by(points.size, at => at)
-    .filter(at => not points[at].is_closed and points[at].free_at <= now)
+    .filter(at => not points[at].is_closed and not points[at].is_busy(now))
   if case.rule is :richest {
     return free.sorted_by(at => -points[at].average(case.recent_buckets)).first()
   }
@@ -132,10 +134,12 @@ fn model_choice(points: [ModelPoint], case: Case, now: Int) -> Int? {
 
 fn model_draws(case: Case, buckets: [List<rock.Assay>]) -> List<Draw> {
   var points = List.filled(case.travel.size, ModelPoint {}), draws = List<Draw>()
-  for now in 0..400 * points.size {
+  var now = 0
+  while now < 400 * points.size {
     for at in 0..points.size {
       edit point = points[at]
       if point.scoop_at != now { continue }
+      point.scoop_at = none
       bucket = buckets[at][point.grades.size]
       draws.push(Draw { point: at, second: now })
 
@@ -146,21 +150,21 @@ fn model_draws(case: Case, buckets: [List<rock.Assay>]) -> List<Draw> {
           and point.average(case.recent_buckets) < F64(3000 * case.bucket_blocks))
     }
 
-    if case.has_time_limit and now >= 36 { continue }
-    while points.count(point => point.free_at > now) < case.loaders {
+    is_too_late = case.has_time_limit and now >= 36
+    while not is_too_late and points.count(point => point.is_busy(now)) < case.loaders {
       at = model_choice(points, case, now) else break
       points[at].scoop_at = now + case.travel[at]
       points[at].free_at = now + 2 * case.travel[at] + case.loading
     }
+
+    // A loader with no way to drive scoops in the second that it sets out.
+    if not points.any(point => point.scoop_at == now) { now += 1 }
   }
 
   draws
 }
 
-test "matches a model that ticks each second and sees only bucket grades" (drawn: Case) {
-  // The model's clock can't show a trip that takes no time. The last test has those.
-  var case = drawn
-  for edit seconds in case.travel { seconds = max(seconds, 1) }
+test "matches a model that ticks each second and sees only bucket grades" (case: Case) {
   outcome = run(case.grid(), case.plan(), case.rule, case.seed)
   expect outcome.draws == model_draws(case, outcome.points.map(point => point.buckets))
 }
