@@ -80,6 +80,77 @@ test "a whole report" with scenarios {
   })
 }
 
+// With time for three trips, Even goes to A, B and A, and Richest goes to A, B and B. So the rules
+// differ in every table, and A's three coordinates differ too.
+const short_shift = """
+  \{"cutoff": 30, "recent_buckets": 1, "bucket_blocks": 1, "spread": 0, "hours": 0.1, "points": [
+    \{"name": "A", "x": 3, "y": 2, "z": 1, "travel_seconds": 30},
+    \{"name": "B", "x": 2, "y": 2, "z": 1, "travel_seconds": 60}
+  ]}
+  """
+
+const short_shift_report = """
+  Cave: 3 x 2 x 3 cells, with 5 blocks of ore
+  Plan: 2 points, 1 loader, cutoff 30.00% over 1 bucket, time limit 0.10 h, seed 1
+
+  Totals                   Even  Richest
+  Recovery                40.0%    60.0%
+  Dilution                33.3%     0.0%
+  Grade drawn             36.7%    53.3%
+  Ore blocks recovered        2        3
+  Ore blocks stranded         3        2
+  Waste blocks drawn          1        0
+  Buckets                     3        3
+  Time                  0:07:00  0:08:00
+
+  Over 2 seeds                  Even         Richest
+  Recovery, overall            40.0%           60.0%
+  Recovery, range     40.0% to 40.0%  60.0% to 60.0%
+  Recovery, runs won               0               2
+  Dilution, overall            33.3%            0.0%
+  Dilution, range     33.3% to 33.3%    0.0% to 0.0%
+  Dilution, runs won               0               2
+
+  So far   Even: recovery  dilution  Richest: recovery  dilution
+  0:02:00           20.0%      0.0%              20.0%      0.0%
+  0:04:00           40.0%      0.0%              40.0%      0.0%
+  0:06:00           40.0%     33.3%              60.0%      0.0%
+  0:08:00           40.0%     33.3%              60.0%      0.0%
+
+  Even, by point  Buckets  Ore  Waste  Grade  Status
+  A                     2    1      1  25.0%  closed: below cutoff
+  B                     1    1      0  60.0%  still open
+
+  Richest, by point  Buckets  Ore  Waste  Grade  Status
+  A                        1    1      0  40.0%  still open
+  B                        2    2      0  60.0%  still open
+
+  Cross section at y=2
+  z  Even: 3 stranded  Richest: 2 stranded
+  3  #··               #··
+  2  #█·               #·█
+  1  #▲▲               #▲▲
+  x  1                 1
+
+  Cross section at x=3
+  z  Even: 1 stranded  Richest: 1 stranded
+  3  #·                #·
+  2  #·                #█
+  1  #▲                #▲
+  y  1                 1
+
+  █ stranded ore   · waste   # solid rock   ▲ loading point   (a blank is a void)
+
+  """
+
+test "a whole report in which the rules differ" with scenarios {
+  with_tool(() => {
+    write_file("grid", "# # #\n# 60 50\n\n# # #\n# 60 w10\n\n# # #\n# 60 40\n")
+    write_file("plan", short_shift)
+    expect run_command("grid plan --runs 2") == CommandResult { stdout: short_shift_report }
+  })
+}
+
 test "the planner can choose the cross sections" with scenarios {
   with_tool(() => {
     report = run_command("grid plan --section z=2 --section x=3").stdout

@@ -23,3 +23,9 @@ code=0
 "$PROGRAM" missing "$example/plan.json" 2> err || code=$?
 test "$code" = 2
 grep -q 'no such file or folder' err
+
+# A report that can't be written doesn't pass for a success.
+code=0
+draw >&- 2> err || code=$?
+test "$code" = 3
+grep -q 'output was lost' err
