@@ -51,7 +51,8 @@ one: over 100 seeds, the example is nearly a tie.
 | `--runs N` | Adds a table that compares the rules over N seeds, counting up from `--seed`. The rest of the report is of the first. |
 | `--section y=3` | Shows this cross section, at an x, a y or a z, and can be repeated. Without it you get the two upright ones through the first point. |
 
-It exits with 2 for a mistake in a file or an option, and with 3 if it can't write the report.
+It exits with 2 for a mistake in a file or an option, and with 3 if it can't write the report. A
+closed pipe, as after `| head`, ends it quietly with 141.
 
 ## The grid
 A text file lists the levels from the top down, with a blank line between them. In a level, each
@@ -110,7 +111,8 @@ files have been read, and end before the report is worked out.
   never between two solid cells that meet at an edge. That each block scooped sends up just one void
   is only tested, and so are the odds of its steps.
 - After a scoop, no block is left where it could fall into a void.
-- A bucket is only short if its point's cell has no block left, and none can fall into it.
+- A bucket is only short if its point's cell has no block left, and none can fall into it. Its
+  first block comes from that cell. That the others do is only tested.
 
 **The points and the loaders** ([src/point.stet](src/point.stet),
 [src/dispatch.stet](src/dispatch.stet), [src/fleet.stet](src/fleet.stet))
@@ -123,7 +125,8 @@ files have been read, and end before the report is worked out.
 - Richest picks an untried point if one is free, and otherwise the free one with the highest recent
   average.
 - No more loaders are out than the plan has. Their timing is only tested, against a model: that a
-  free one sets out at once, when it arrives and gets back, and the time limit.
+  free one sets out at once, when it arrives and gets back, and the time limit. So is that it goes
+  to the point that the rule picked, when several tie.
 
 **A whole run** ([src/simulation.stet](src/simulation.stet))
 - The solid rock at the end is just where the planner's grid has it, and the cave and its buckets

@@ -1,5 +1,5 @@
-// The terms that the cave's claims are written in. They share nothing with the code that moves
-// blocks, so that one slip can't change both.
+// The terms that the cave's claims are written in. They share only `Shape.has` with the code that
+// moves blocks, so that a slip anywhere else can't change both.
 part of cave
 
 spec fn times_drawn(buckets: [List<BlockId>], id: BlockId) -> Int {
