@@ -7,9 +7,14 @@
 - **Can one poor bucket close a new point?** Here it can't. A point is judged once it has given as
   many buckets as the plan calls recent.
 - **Does even drawing keep a loader waiting?** Here it does, if the only points that are behind
-  have loaders in their tunnels. Otherwise near points would pull ahead of far ones.
+  have loaders in their tunnels. Otherwise near points would pull ahead of far ones. Under a time
+  limit this can decide the comparison: with 5 loaders and 4 hours, the example recovers 33% under
+  Even and 41% under Richest, and they would tie if Even didn't wait.
 - **Is ore heavier than waste?** Here all blocks count the same, so recovery, dilution and grades
   are by volume.
+- **Should a comment such as `// z=2` start a level?** Here only a blank line does. A grid with just
+  comments between its levels is read as one flat level, with no warning but the size on the
+  report's first line. It could be split at such comments, or refused.
 
 ## Rules that must always hold
 1. Every block is either in the grid or in exactly one bucket.
