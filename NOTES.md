@@ -1,17 +1,6 @@
 # Notes
 
 ## Open questions about the spec
-- **Does the waste above run out?** Here it doesn't. Barren waste sinks in wherever a void reaches
-  the top level, so that a grid with a thin cap of waste can't understate dilution. A top level of
-  solid rock keeps it out.
-- **Can one poor bucket close a new point?** Here it can't. A point is judged once it has given as
-  many buckets as the plan calls recent.
-- **Does even drawing keep a loader waiting?** Here it does, if the only points that are behind
-  have loaders in their tunnels. Otherwise near points would pull ahead of far ones. Under a time
-  limit this can decide the comparison: with 5 loaders and 4 hours, the example recovers 33% under
-  Even and 41% under Richest, and they would tie if Even didn't wait.
-- **Is ore heavier than waste?** Here all blocks count the same, so recovery, dilution and grades
-  are by volume.
 - **Should a comment such as `// z=2` start a level?** Here only a blank line does. A grid with just
   comments between its levels is read as one flat level, with no warning but the size on the
   report's first line. It could be split at such comments, or refused.
@@ -27,8 +16,14 @@
 6. The report adds up: the ore recovered and the ore stranded are all the ore that there was.
 
 ## Other rules
+- The waste above never runs out. Barren waste sinks in wherever a void reaches the top level, so a
+  thin cap of waste can't understate dilution. A top level of solid rock keeps it out.
+- Blocks count by volume: ore is no heavier than waste in recovery, dilution or a grade.
+- A point is judged against the cutoff only once it has given a full set of recent buckets.
 - An average that's exactly the cutoff keeps a point open.
 - A point that can't fill a bucket closes as dry. That last bucket is counted, even if it's empty.
+- Even keeps a loader waiting rather than let a point pull ahead. That happens when all the open
+  points that have given the fewest buckets have loaders in their tunnels.
 - When a rule ranks points equally, the one that's first in the plan gets the loader. Loaders that
   arrive in the same second scoop in that order too, but one with no travel time comes after those
   that were already on their way.

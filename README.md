@@ -95,6 +95,10 @@ trapped under solid rock. If it reaches the top level, barren waste sinks in to 
 - **Richest** tries each point once, and then sends a free loader to the free point whose recent
   buckets have the highest average.
 
+Even keeps a loader waiting rather than let a point pull ahead, and **under a time limit this can
+decide the comparison.** With 5 loaders and 4 hours, the example recovers 33% under Even and 41%
+under Richest. With 5 loaders and no time limit, both recover 50% over 100 seeds.
+
 A million cells with 100 points take about 4 seconds and 90 MB. Ten million with 900 points take
 about a minute and a half and 800 MB. [NOTES.md](NOTES.md) has the finer rules.
 
