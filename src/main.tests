@@ -208,6 +208,60 @@ test "a grid whose lines end in a lone CR is refused, and not taken for one row"
   })
 }
 
+const one_point = """
+  \{"cutoff": 30, "recent_buckets": 1, "bucket_blocks": 1, "spread": 0, "points": [
+    \{"name": "A", "x": 1, "y": 1, "z": 1, "travel_seconds": 30}
+  ]}
+  """
+
+fn run_on_grid(text: Str) -> CommandResult {
+  write_file("grid", text)
+  write_file("plan", one_point)
+  run_command("grid plan --section y=1")
+}
+
+test "a label between two rows of one level is refused" with scenarios {
+  with_tool(() => {
+    expect run_on_grid("// z=2\n50 50\n// z=1\n60 60\n") == refusal(
+      "grid: line 3: this label is inside a level: levels need a blank line between them"
+    )
+  })
+}
+
+test "a label that names another level is refused" with scenarios {
+  (text, line, z) = each(
+    ("// A small panel\n// z=1\n60 60\n\n// z=2\nw w\n", 2, 2),
+    ("// z=4\nw w\n\n// z=2\n50 50\n\n// z=1\n60 60\n", 1, 3),
+    ("// z=3\r\nw w\r\n\r\n50 50\r\n\r\n\t//z = 2 \r\n60 60\r\n", 6, 1),
+    ("50 50\n\n// z=99999999999999999999999\n60 60\n", 3, 1),
+  )
+  with_tool(() => {
+    expect run_on_grid(text) == refusal(
+      "grid: line {line}: this label's level is really z={z}: levels are listed from the top down"
+    )
+  })
+}
+
+test "a label after the last row is refused" with scenarios {
+  with_tool(() => {
+    expect run_on_grid("50 50\n\n60 60\n\n// z=1\n")
+      == refusal("grid: line 5: no level follows this label")
+  })
+}
+
+test "correct labels and ordinary comments don't change the report" with scenarios {
+  (labeled, bare) = each(
+    ("// z=3\n// the cap\nw w\n\n50 50\n  //z = 1\n\n60 60\n", "w w\n\n50 50\n\n60 60\n"),
+    (
+      "// z=3 is the old haulage level\n50 50 // z=9\n// z=1 lies below\n40 40\n\n// z=1\n60 60\n# #\n",
+      "50 50\n40 40\n\n60 60\n# #\n",
+    ),
+  )
+  with_tool(() => {
+    expect run_on_grid(labeled) == CommandResult { stdout: run_on_grid(bare).stdout }
+  })
+}
+
 // Eight levels of 7 x 3 blocks, richer toward one end. Chance and the rule both matter here.
 fn wide_grid() -> Text { "{"40 45 50 w10 55 60 65\n".repeat(3)}\n".repeat(8) }
 
