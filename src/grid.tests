@@ -73,3 +73,133 @@ test "a damaged file is refused, or fills its box" (position: u8, replacement: T
   grid = parse("{valid[..at]}{replacement}{valid[at + 1..]}") catch _ { return }
   expect grid.cells.size == grid.shape.x * grid.shape.y * grid.shape.z
 }
+
+type Line = row | blank | comment | label(Height)
+type Height = Int where 0 <= it <= 4
+
+// Each row is one block, whose grade is its line's index, so that it can be found in the grid.
+fn file_of(lines: [Line], ending: Str) -> Text {
+  var text = ""
+  for index, line in lines {
+    match line {
+      :row => text.add("{index}")
+      :blank => {}
+      :comment => text.add("// note")
+      :label(z) => text.add("// z={z}")
+    }
+
+    text.add(ending)
+  }
+
+  text
+}
+
+// Where the simulation would find the first row after this line.
+fn next_row(grid: Grid, lines: [Line], index: Size) -> Position? {
+  row = index + try lines[index..].find(:row)
+  for z in 1..=grid.shape.z {
+    for y in 1..=grid.shape.y {
+      at = Position { x: 1, y, z }
+      if grid.at(at) == ore(Percent.units(100 * row)) { return at }
+    }
+  }
+
+  panic("every row is in the grid")
+}
+
+type Reading = accepted(Grid) | refused(Text)
+
+fn reading(text: Str) -> Reading {
+  :accepted(parse(text) catch e { return :refused(e.message()) })
+}
+
+// Reads the file without its labels, and then holds each label against that grid.
+fn expected_reading(lines: [Line]) -> Reading {
+  unlabeled = lines.map(line => if line is :label(_) { Line.comment } else { line })
+  plain = reading(file_of(unlabeled, "\n"))
+  :accepted(grid) = plain else return plain
+  var inside = List<Text>(), wrong = List<Text>()
+  for index, line in lines {
+    :label(z) = line else continue
+    start = "line {index + 1}:"
+    match next_row(grid, lines, index) {
+      none => wrong.push("{start} no level follows this label")
+      some(at) if at.y != 1 =>
+        inside.push("{start} this label is inside a level: levels need a blank line between them")
+      some(at) if at.z != z => wrong.push(
+        "{start} this label's level is really z={at.z}: levels are listed from the top down"
+      )
+      some(_) => {}
+    }
+  }
+
+  if (inside + wrong).first() is some(message) { :refused(message) } else { plain }
+}
+
+test "in every short file, labels are true and change nothing, or the first at fault is named" {
+  kinds: List<Line> = [:row, :blank, :comment, :label(1), :label(2)]
+  for size in 0..=6 {
+    for number in 0..kinds.size.pow(size) {
+      lines = List.filled_by(size, i => kinds[number / kinds.size.pow(i) % kinds.size])
+      expect reading(file_of(lines, "\n")) == expected_reading(lines)
+    }
+  }
+}
+
+type Slip = insert(at: u8, Line) | remove(at: u8) | swap(a: u8, b: u8)
+type Slips = List<Slip> where it.size <= 4
+
+test "no slip in a labeled grid leaves a false label unnoticed" (y: Few, z: Few, slips: Slips) {
+  var lines = List<Line>()
+  for level in reverse 1..=z {
+    lines += [Line.label(level)] + List.filled(y, Line.row) + [Line.blank]
+  }
+
+  for slip in slips {
+    match slip {
+      :insert(at, line) => lines.insert(at % (lines.size + 1), line)
+      _ if lines.is_empty() => {}
+      :remove(at) => lines.remove(at % lines.size)
+      :swap(a, b) => lines.swap(a % lines.size, b % lines.size)
+    }
+  }
+
+  expect reading(file_of(lines, each("\n", "\r\n", "\r\r\n"))) == expected_reading(lines)
+}
+
+test "a label may have spaces, tabs and leading zeros" {
+  gap = each("", " ", "\t", " \t ")
+  start = "{each("", "\u{feff}")}{gap}//{gap}z{gap}={gap}{"0".repeat(each(0, 1, 30))}"
+  expect parse("{start}1{gap}\nw") == parse("w")
+  expect reading("{start}{each("0", "2", "10", "18446744073709551617")}{gap}\nw")
+    == :refused("line 1: this label's level is really z=1: levels are listed from the top down")
+}
+
+test "anything else is an ordinary comment" {
+  comment = each(
+    "z=3 is the old haulage level",
+    "level z=3",
+    "z=3 // top",
+    "/ z=3",
+    "Z=3",
+    "y=3",
+    "z 3",
+    "z=",
+    "z==3",
+    "z=-3",
+    "z=+3",
+    "z=3.0",
+    "z=3 3",
+    "z=٣",
+    "z=\u{a0}3",
+  )
+  expect parse("//{comment}\nw\n//{comment}\nw // z=3\n//{comment}") == parse("w\nw")
+}
+
+test "any other mistake in a grid is reported before a wrong label" {
+  expect parse("// z=9\n") fails BadGrid.empty
+  expect parse("// z=9\nw\n// z=8\nw\rw\n") fails BadGrid.bad_line_end(4)
+  expect parse("// z=9\nw\n// z=8\nore\n") fails BadGrid.bad_block(4, "ore")
+  expect parse("// z=9\nw\n// z=8\nw w\n") fails BadGrid.uneven_row(4, 2, 1)
+  expect parse("// z=9\nw\n// z=8\nw\n\nw\n") fails BadGrid.uneven_level(6, 1, 2)
+}
