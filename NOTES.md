@@ -1,9 +1,7 @@
 # Notes
 
 ## Open questions about the spec
-- **Should a comment such as `// z=2` start a level?** Here only a blank line does. A grid with just
-  comments between its levels is read as one flat level, with no warning but the size on the
-  report's first line. It could be split at such comments, or refused.
+None.
 
 ## Rules that must always hold
 1. Every block is either in the grid or in exactly one bucket.
@@ -14,6 +12,8 @@
 5. The comparison is fair and can be repeated: both rules start from the same cave, and the same
    files and seed give the same report.
 6. The report adds up: the ore recovered and the ore stranded are all the ore that there was.
+7. In any grid that gets a report, every label stands before the first row of the level that it names.
+8. Correct labels change nothing: a grid gives exactly the same report with them as without.
 
 ## Other rules
 - The waste above never runs out. Barren waste sinks in wherever a void reaches the top level, so a
@@ -39,6 +39,10 @@
 - Ore and waste are what the grid calls them, whatever their grades. All ore that's still in the
   grid at the end counts as stranded, even over a point that the time limit left open.
 - A cross section's count includes any ore in the cells that its ▲ marks hide.
+- Any other mistake in a grid is reported before a wrong label, and a wrong label before any mistake
+  in the plan.
+- A label's number may have leading zeros and be of any size. `// Z=3` and `// z=-1` are ordinary
+  comments. If several labels stand before one level, each has to be right.
 - Two points can't share a name or a cell, and an unknown field in the plan is refused.
 - Times are whole seconds, below 2^32. The cutoff's lower bound and the two limits of 1,000 are there
   because waste never runs out, so a point could otherwise be drawn without end.

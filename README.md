@@ -72,6 +72,18 @@ line is one y and each word is one x. All three coordinates count from 1, and z=
 `w4` is waste with 4% iron. A grade has at most two decimals. `//` starts a comment. Lines end
 with LF or CR LF.
 
+A line that holds only `// z=` and digits is a **label**. Spaces or tabs may stand around the `//`,
+the `=` and the number. Anything else is an ordinary comment, such as `// z=3 is the old haulage
+level`, or a comment after a row's blocks.
+
+The label `// z=N` says that the next row of blocks is the first row of level N. If that isn't so,
+or no row follows, the grid is refused. The message has the line of the first label that stands
+between two rows of one level, or else of the first wrong one. Labels are optional, level by level,
+and never split or reorder levels.
+
+**Nothing can check the levels of a grid without labels.** It gets a report even if it's upside
+down, lacks a level or has lost its blank lines.
+
 ## The plan
 A JSON file, such as [example/plan.json](example/plan.json).
 
@@ -104,7 +116,12 @@ about a minute and a half and 800 MB. [NOTES.md](NOTES.md) has the finer rules.
 
 ## What's proved, and what isn't
 These are proved for every grid, plan and seed, of a run that finishes. The proofs start once the
-files have been read, and end before the report is worked out.
+files' text has been parsed, and end before the report is worked out.
+
+**The labels** ([src/grid.stet](src/grid.stet))
+- The labels that were found pass their check if and only if each stands before the first row of the
+  level that it names. Finding them and counting the rows before each is only tested. So is that
+  every grid gets the check, which label a refusal names, and that correct labels change nothing.
 
 **The rock** ([src/cave.stet](src/cave.stet))
 - Every block, including waste that has sunk in, is either in the grid or in exactly one bucket.

@@ -57,6 +57,9 @@ pub type BadGrid =
   | bad_block(line: Int, word: Text)
   | uneven_row(line: Int, found: Int, expected: Int)
   | uneven_level(line: Int, found: Int, expected: Int)
+  | label_inside_level(line: Int)
+  | wrong_label(line: Int, real_z: Int)
+  | label_without_level(line: Int)
 
 pub fn BadGrid.message(self) -> Text {
   match self {
@@ -69,6 +72,11 @@ pub fn BadGrid.message(self) -> Text {
       "line {line}: this row has {found.with_noun("block", "blocks")}, but the first has {expected}"
     :uneven_level(line, found, expected) =>
       "line {line}: this level has {found.with_noun("row", "rows")}, but the first has {expected}"
+    :label_inside_level(line) =>
+      "line {line}: this label is inside a level: levels need a blank line between them"
+    :wrong_label(line, real_z) =>
+      "line {line}: this label's level is really z={real_z}: levels are listed from the top down"
+    :label_without_level(line) => "line {line}: no level follows this label"
   }
 }
 
@@ -86,6 +94,19 @@ fn parse_block(word: Str) -> Ground? {
 
 data Row { line: Int, text: Str }
 
+// A line such as `// z=3`. Its z is none if the number is too large for an Int.
+data Label { line: Int, z: Int?, rows_before: Size }
+
+// The CR is what `lines` leaves of a CR CR LF.
+const padding = ascii_set(" \t\r")
+
+// The digits of a label, or none for any other line.
+fn label_digits(line: Str) -> Str? {
+  var rest = line.trim_chars(padding)
+  for mark in ["//", "z", "="] { rest = (try rest.strip_prefix(mark)).trim_chars(padding) }
+  if not rest.is_empty() and rest.bytes.all(byte => byte.is_digit()) { rest } else { none }
+}
+
 // A line break that `lines` doesn't split at would join two rows, or hide one in a comment.
 fn has_inner_break(line: Str) -> Bool {
   unicode.trim(line).chars
@@ -93,24 +114,47 @@ fn has_inner_break(line: Str) -> Bool {
 }
 
 // Blank lines separate the levels. A line that only holds a comment doesn't.
-fn split_levels(text: Str) -> List<List<Row>> {
-  var levels = List<List<Row>>(), level = List<Row>()
+fn split_levels(text: Str) -> (List<List<Row>>, List<Label>) {
+  var levels = List<List<Row>>(), level = List<Row>(), labels = List<Label>(), rows_before = 0
   for index, line in text.lines() {
     if has_inner_break(line) { fail BadGrid.bad_line_end(index + 1) }
     (blocks, comment) = line.cut_text("//")
     if not blocks.is_blank() {
       level.push(Row { line: index + 1, text: blocks })
+      rows_before += 1
+    } else if label_digits(line) is some(digits) {
+      labels.push(Label { line: index + 1, z: digits.parse_digits(10), rows_before })
     } else if comment is none and not level.is_empty() {
       levels.push(replace(edit level, []))
     }
   }
 
   if not level.is_empty() { levels.push(level) }
-  levels
+  (levels, labels)
+}
+
+// This counts on every level having `shape.y` rows.
+fn check_labels(labels: [Label], shape: Shape) {
+  // Labels pass just if each stands before the first cell of the level that it names.
+  claim succeeds == every label in labels {
+    label.z is some(z)
+      and 1 <= z <= shape.z
+      and shape.place(Position { x: 1, y: 1, z }) == label.rows_before * shape.x
+  }
+
+  if labels.first_where(label => label.rows_before % shape.y != 0) is some(inside) {
+    fail BadGrid.label_inside_level(inside.line)
+  }
+
+  for label in labels {
+    real_z = shape.z - label.rows_before / shape.y
+    if real_z < 1 { fail BadGrid.label_without_level(label.line) }
+    if label.z != real_z { fail BadGrid.wrong_label(label.line, real_z) }
+  }
 }
 
 pub fn parse(text: Str) -> Grid {
-  levels = split_levels(text.trim_prefix("\u{feff}"))
+  (levels, labels) = split_levels(text.trim_prefix("\u{feff}"))
   top = levels.first() else fail BadGrid.empty
   shape = Shape { x: top[0].text.words().count(), y: top.size, z: levels.size }
   var cells = List<Ground>()
@@ -128,5 +172,6 @@ pub fn parse(text: Str) -> Grid {
     }
   }
 
+  check_labels(labels, shape)
   Grid { shape, cells }
 }
