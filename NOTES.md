@@ -14,6 +14,9 @@ None.
 6. The report adds up: the ore recovered and the ore stranded are all the ore that there was.
 7. In any grid that gets a report, every label stands before the first row of the level that it names.
 8. Correct labels change nothing: a grid gives exactly the same report with them as without.
+9. No loader sets out for a point until all of its `after` points are finished and its delay has
+   passed. A point is finished when it has closed and the loader with its last bucket is back.
+10. Without a time limit, a run doesn't end until every point has opened and closed.
 
 ## Other rules
 - The waste above never runs out. Barren waste sinks in wherever a void reaches the top level, so a
@@ -23,7 +26,16 @@ None.
 - An average that's exactly the cutoff keeps a point open.
 - A point that can't fill a bucket closes as dry. That last bucket is counted, even if it's empty.
 - Even keeps a loader waiting rather than let a point pull ahead. That happens when all the open
-  points that have given the fewest buckets have loaders in their tunnels.
+  points with the lowest count have loaders in their tunnels.
+- A point's count starts at the lowest among the points that are open as it opens, or at 0. A point
+  that has closed isn't among them, even if its last loader is still on the way back.
+- Within one second, loaders on their way arrive or get back, then points open, and then free loaders
+  are sent. If one of those has no travel time, the three steps repeat in that second. So a trip that
+  takes no time at all can finish a point, and open the next, before any more loaders are sent.
+- A point that's due to open just as the plan's hours are up never opens. A point whose last loader
+  gets back after that is still finished.
+- A trip is the drive out, the loading and the drive back. All other time is idle, including a pause
+  before the first point opens, and all the time of a loader that's never needed.
 - When a rule ranks points equally, the one that's first in the plan gets the loader. Loaders that
   arrive in the same second scoop in that order too, but one with no travel time comes after those
   that were already on their way.
@@ -37,13 +49,15 @@ None.
 - Each point has its own random numbers, by its place in the plan, so reordering the points changes
   the run.
 - Ore and waste are what the grid calls them, whatever their grades. All ore that's still in the
-  grid at the end counts as stranded, even over a point that the time limit left open.
+  grid at the end counts as stranded, even over a point that the time limit left open or kept from opening.
 - A cross section's count includes any ore in the cells that its ▲ marks hide.
 - Any other mistake in a grid is reported before a wrong label, and a wrong label before any mistake
   in the plan.
 - A label's number may have leading zeros and be of any size. `// Z=3` and `// z=-1` are ordinary
   comments. If several labels stand before one level, each has to be right.
 - Two points can't share a name or a cell, and an unknown field in the plan is refused.
+- Any other mistake in a plan is reported before an unknown name in `after`, and the first unknown
+  name before any circle. Of several circles just one is named, which may not be the shortest.
 - Times are whole seconds, below 2^32. The cutoff's lower bound and the two limits of 1,000 are there
   because waste never runs out, so a point could otherwise be drawn without end.
 - With `--runs`, "overall" pools the blocks of every run, and a tied run is won by neither rule.
