@@ -42,8 +42,9 @@ Cross section at y=3
 ```
 
 **Recovery** is the share of the ore blocks that were drawn. **Dilution** is the share of the drawn
-blocks that were waste. Chance can outweigh the rule in one run, so use `--runs` before you pick
-one: over 100 seeds, the example is nearly a tie.
+blocks that were waste. **Loaders idle** is the share of loaders × Time that wasn't spent on trips.
+Chance can outweigh the rule in one run, so use `--runs` before you pick one: over 100 seeds, the
+example is nearly a tie.
 
 | Option | |
 |-|-|

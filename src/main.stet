@@ -55,7 +55,10 @@ fn output(options: Options) -> Text {
   plan = read_plan(options.plan, grid)
   sections = choose_sections(options.sections, grid, plan)
   outcomes = Rule.all.map(rule => simulation.run(grid, plan, rule, options.seed))
-  var parts: List<Text> = [report.heading(outcomes[0], plan, options.seed), report.totals(outcomes)]
+  var parts: List<Text> = [
+    report.heading(outcomes[0], plan, options.seed),
+    report.totals(outcomes, plan),
+  ]
   if options.runs > 1 {
     parts.push(series.compare(grid, plan, options.seed, options.runs))
   }

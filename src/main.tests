@@ -41,6 +41,7 @@ const whole_report = """
   Waste blocks drawn          1        1
   Buckets                     5        5
   Time                  0:13:00  0:13:00
+  Loaders idle             0.0%     0.0%
 
   So far   Even: recovery  dilution  Richest: recovery  dilution
   0:03:15           28.6%      0.0%              28.6%      0.0%
@@ -102,6 +103,7 @@ const short_shift_report = """
   Waste blocks drawn          1        0
   Buckets                     3        3
   Time                  0:07:00  0:08:00
+  Loaders idle             0.0%     0.0%
 
   Over 2 seeds                  Even         Richest
   Recovery, overall            40.0%           60.0%
@@ -185,6 +187,24 @@ test "a time limit leaves points open" with scenarios {
     report = run_command("grid plan").stdout.words().list().join(" ")
     expect report.contains("time limit 0.01 h")
     expect report.contains("A 1 1 0 40.0% still open B 0 0 0 - still open")
+  })
+}
+
+// A's two trips take 4 minutes, and B's three take 9, which is the whole run.
+test "loaders are idle for the time that they don't spend on trips" with scenarios {
+  (loaders, idle) = each((2, "27.8%"), (3, "51.9%"), (Int.max_value(), "100.0%"))
+  with_tool(() => {
+    write_file("plan", two_points.replace(`"spread"`, "\"loaders\": {loaders}, \"spread\""))
+    expect rows_of(run_command("grid plan").stdout, "Loaders idle") == [[idle, idle]]
+  })
+}
+
+test "the longest trips leave no idle time, and instant ones have no share" with scenarios {
+  (seconds, idle) = each((u32.max_value(), "0.0%"), (u32(0), "-"))
+  site = plan.Site { name: "A", x: 1, y: 1, z: 1, travel_seconds: seconds }
+  with_tool(() => {
+    write_file("plan", json.encode(Plan { points: [site], cutoff: 30, loading_seconds: seconds }))
+    expect rows_of(run_command("grid plan").stdout, "Loaders idle") == [[idle, idle]]
   })
 }
 

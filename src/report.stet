@@ -22,7 +22,7 @@ type Tenths = Decimal(1)
 pub fn percent(ratio: Ratio) -> Text {
   if ratio.whole == 0 { return "-" }
   tenths = ratio.part.mul_div(1000, ratio.whole, :half_up) else panic("a part is within its whole")
-  "{Tenths.units(tenths)}%"
+  "{Tenths.units(Int(tenths))}%"
 }
 
 fn clock(seconds: Int) -> Text {
@@ -48,7 +48,7 @@ fn row(label: Str, tallies: [Tally], cell: fn(Tally) -> Text) -> List<Text> {
   ["{label}"] + tallies.map(cell)
 }
 
-pub fn totals(outcomes: [Outcome]) -> Text {
+pub fn totals(outcomes: [Outcome], plan: Plan) -> Text {
   tallies = outcomes.map(outcome => Tally(outcome))
   number_table([
     ["Totals"] + outcomes.map(outcome => "{title(outcome.rule)}"),
@@ -60,6 +60,7 @@ pub fn totals(outcomes: [Outcome]) -> Text {
     row("Waste blocks drawn", tallies, each => each.drawn.waste.with_commas()),
     row("Buckets", tallies, each => each.drawn.buckets.with_commas()),
     row("Time", tallies, each => clock(each.seconds)),
+    ["Loaders idle"] + outcomes.map(outcome => percent(tally.idle(outcome, plan))),
   ])
 }
 

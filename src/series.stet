@@ -14,7 +14,7 @@ fn pooled(ratios: [Ratio]) -> Ratio {
   Ratio { part: ratios.sum(ratio => ratio.part), whole: ratios.sum(ratio => ratio.whole) }
 }
 
-fn is_below(a: Ratio, b: Ratio) -> Bool { i128(a.part) * b.whole < i128(b.part) * a.whole }
+fn is_below(a: Ratio, b: Ratio) -> Bool { a.part * b.whole < b.part * a.whole }
 
 fn range(ratios: [Ratio]) -> Text {
   var low = ratios[0], high = ratios[0]

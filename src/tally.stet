@@ -1,10 +1,11 @@
 // Counts what a run drew and what it left behind.
 import ./cave { BlockId, Cave, Cell }
 import ./fleet { Draw }
+import ./plan { Plan }
 import ./simulation { Outcome }
 
-// A part of a whole, which may be empty.
-pub data Ratio { part: Int, whole: Int }
+// A part of a whole, which may be empty. It's wide enough for any number of loaders times a time.
+pub data Ratio { part: i128, whole: i128 }
 
 // What's in some buckets: their blocks of each kind, and their iron as an Assay counts it.
 pub data Haul { buckets: Int = 0, ore: Int = 0, waste: Int = 0, iron: Int = 0 }
@@ -55,3 +56,13 @@ pub fn Tally.new(outcome: Outcome) -> Tally {
 }
 
 pub fn Tally.recovery(self) -> Ratio { Ratio { part: @drawn.ore, whole: @ore } }
+
+// The share of all the loaders' time that wasn't spent on trips.
+pub fn idle(outcome: Outcome, plan: Plan) -> Ratio {
+  whole = i128(plan.loaders) * outcome.seconds
+  on_trips = outcome.draws.sum(draw => {
+    2 * Int(plan.points[draw.point].travel_seconds) + plan.loading_seconds
+  })
+
+  Ratio { part: whole - on_trips, whole }
+}
