@@ -342,3 +342,35 @@ test "both rules get the same luck, so with one point they tie on every seed" wi
     expect range[0] != range[2]
   })
 }
+
+// With no spread and one block to a bucket, a run can be worked out by hand.
+fn run_in_order(grid: Str, settings: Str, points: Str, options: Str = "") -> CommandResult {
+  usual = `"cutoff": 30, "recent_buckets": 1, "bucket_blocks": 1, "spread": 0`
+  write_file("grid", grid)
+  write_file("plan", "\{{usual}, {settings}, \"points\": [{points}]}")
+  run_command("grid plan --section y=1 {options}")
+}
+
+test "an unknown name in `after` is refused" with scenarios {
+  points = """
+    \{"name": "North", "x": 1, "y": 1, "z": 1, "travel_seconds": 30},
+    \{"name": "South", "x": 2, "y": 1, "z": 1, "travel_seconds": 30, "after": ["Nroth"]}
+    """
+  with_tool(() => {
+    expect run_in_order("w w\n\n60 60\n", `"loaders": 1`, points)
+      == refusal(`plan: point "South" is after "Nroth", but no point has that name`)
+  })
+}
+
+test "points that wait in a circle are refused" with scenarios {
+  points = """
+    \{"name": "East", "x": 1, "y": 1, "z": 1, "travel_seconds": 30},
+    \{"name": "West", "x": 2, "y": 1, "z": 1, "travel_seconds": 30, "after": ["North"]},
+    \{"name": "North", "x": 3, "y": 1, "z": 1, "travel_seconds": 30, "after": ["East", "South"]},
+    \{"name": "South", "x": 4, "y": 1, "z": 1, "travel_seconds": 30, "after": ["North"]}
+    """
+  with_tool(() => {
+    expect run_in_order("w w w w\n\n60 60 60 60\n", `"loaders": 1`, points)
+      == refusal(`plan: points wait in a circle: "North" after "South" after "North"`)
+  })
+}

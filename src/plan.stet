@@ -2,6 +2,7 @@
 import json { Json }
 import ./cave { Spread }
 import ./grid { Grid, Position }
+import ./order { BadOrder, Order }
 import ./point { Count, Cutoff, Limits }
 
 type Name = Text where not it.is_blank(), "can't be blank"
@@ -11,7 +12,16 @@ pub type TimeLimit = Hours where it > 0, "must be above 0"
 type Sites = List<Site> where it.size >= 1, "needs at least one loading point"
 
 // Where a loading point is. The travel time is one way, from where the loaders tip their buckets.
-pub data Site is Json { name: Name, x: Int, y: Int, z: Int, travel_seconds: u32 }
+// It opens `delay_seconds` after the last of the points named in `after` is finished.
+pub data Site is Json {
+  name: Name,
+  x: Int,
+  y: Int,
+  z: Int,
+  travel_seconds: u32,
+  after: List<Text> = [],
+  delay_seconds: u32 = 0,
+}
 
 pub fn Site.position(self) -> Position { Position { x: @x, y: @y, z: @z } }
 
@@ -48,9 +58,20 @@ pub fn parse(text: Str, grid: Grid) -> Plan {
     positions.add(position)
   }
 
+  _ = Order(plan.points) catch e { fail bad_order(e, plan.points) }
   plan
 }
 
 fn bad_site(site: Site, problem: Str) -> BadPlan {
   BadPlan { message: "point \"{site.name}\" {problem}" }
+}
+
+fn bad_order(problem: BadOrder, sites: [Site]) -> BadPlan {
+  match problem {
+    :unknown(at, name) => bad_site(sites[at], "is after \"{name}\", but no point has that name")
+    :circle(points) => {
+      names = (points + [points[0]]).map(at => "\"{sites[at].name}\"")
+      BadPlan { message: "points wait in a circle: {names.join(" after ")}" }
+    }
+  }
 }

@@ -1,7 +1,7 @@
 import ./grid
 
-fn site(name: Str, x: Int, y: Int, z: Int) -> Text {
-  json.encode(Site { name, x, y, z, travel_seconds: 30 })
+fn site(name: Str, x: Int, y: Int, z: Int, after: List<Text> = []) -> Text {
+  json.encode(Site { name, x, y, z, travel_seconds: 30, after })
 }
 
 fn read(settings: Str, sites: [Text] = [site("A", 1, 1, 1)]) -> Plan {
@@ -56,4 +56,78 @@ test "each point needs a cell of broken rock and a name of its own" {
   (x, y, z) = each((0, 1, 1), (4, 1, 1), (1, 2, 1), (1, 1, 3), (1, 1, Int.min_value()))
   expect problem(cutoff, [site("A", x, y, z)])
     == `point "A" is outside the grid, which is 3 x 1 x 2`
+}
+
+// The point A, with more fields.
+fn site_with(fields: Str) -> Text {
+  `{"name": "A", "x": 1, "y": 1, "z": 1, "travel_seconds": 30` + fields + "}"
+}
+
+test "a point waits for nothing by default, and a delay has the range of a travel time" {
+  cutoff = `"cutoff": 30`
+  plain = read(cutoff, [site_with("")]).points[0]
+  expect plain.after.is_empty() and plain.delay_seconds == 0
+  expect problem(cutoff, [site_with(`, "delay_seconds": 4294967295`)]) == "accepted"
+  (name, value) = each(
+    ("delay_seconds", "-1"),
+    ("delay_seconds", "4294967296"),
+    ("delay_seconds", "0.5"),
+    ("after", `"B"`),
+    ("after", "[1]"),
+  )
+  expect problem(cutoff, [site_with(", \"{name}\": {value}")]).contains(name)
+}
+
+const names: List<Text> = ["A", "B", "C", "D", "E"]
+
+// What's wrong with a plan whose points, from A on, have these `after` lists.
+fn order_problem(after: [List<Text>]) -> Text {
+  sites = List.filled_by(after.size, at => site(names[at], 1 + at % 3, 1, 2 - at / 3, after[at]))
+  problem(`"cutoff": 30`, sites)
+}
+
+test "a point may wait for any others, and name one twice" {
+  expect order_problem([["C", "B", "C"], ["D"], ["D"], []]) == "accepted"
+}
+
+test "a name in `after` has to be exact" {
+  name = each("a", "A ", "", "Z")
+  expect order_problem([[], ["A", name]])
+    == "point \"B\" is after \"{name}\", but no point has that name"
+}
+
+test "a circle is named without the points that only lead into it or out of it" {
+  expect order_problem([["A"]]) == `points wait in a circle: "A" after "A"`
+  expect order_problem([[], ["C"], ["A", "D"], ["E"], ["C"]])
+    == `points wait in a circle: "C" after "D" after "E" after "C"`
+}
+
+test "other mistakes come first, then an unknown name, and then a circle" {
+  expect problem(`"cutoff": 30`, [site("A", 1, 1, 1, ["A", "Z"]), site("B", 3, 1, 1)])
+    == `point "B" is in solid rock`
+  expect order_problem([["A"], ["Z"]]) == `point "B" is after "Z", but no point has that name`
+}
+
+type Place = Int where 0 <= it < 5
+
+test "a plan is refused for a real circle, or else can be worked" (waits: List<(Place, Place)>) {
+  var after = List.filled(5, List<Text>())
+  for (at, other) in waits { after[at].push(names[other]) }
+  message = order_problem(after)
+  if message.strip_prefix("points wait in a circle: ") is some(listed) {
+    circle = listed.replace(`"`, "").split_text(" after ").map(name => "{name}")
+    expect circle.first() == circle.last() and Set.of(circle).size == circle.size - 1
+    for i in 1..circle.size {
+      expect waits.any(((at, other)) => names[at] == circle[i - 1] and names[other] == circle[i])
+    }
+  } else {
+    var finished = Set<Text>()
+    for _round in 0..5 {
+      for at, earlier in after {
+        if earlier.all(name => finished.has(name)) { finished.add(names[at]) }
+      }
+    }
+
+    expect message == "accepted" and finished.size == 5
+  }
 }
