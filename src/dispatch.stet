@@ -5,10 +5,10 @@ import ./rock { Assay }
 
 pub type Rule = even | richest
 
-// Whether Even may draw from this point, because no open one has given fewer buckets.
+// Whether Even may draw from this point, because no open one has a lower count.
 pub spec fn is_furthest_behind(point: Point, points: [Point]) -> Bool {
   every other in points {
-    if other.is_open() { point.buckets.size <= other.buckets.size }
+    if other.is_open() { point.count() <= other.count() }
   }
 }
 
@@ -68,18 +68,27 @@ pub fn choose(rule: Rule, points: [Point], occupied: [Bool]) -> Int? {
   }
 }
 
+// The lowest count among the open points, or 0 if none is open.
+pub fn lowest_count(points: [Point]) -> Int {
+  var lowest: Int? = none
+  for point in points {
+    if point.is_open() { lowest = min(lowest else point.count(), point.count()) }
+  }
+
+  lowest else 0
+}
+
 fn least_drawn(points: [Point], occupied: [Bool]) -> Int? {
-  // No point gets another bucket while an open one has had fewer.
+  // No point gets another bucket while an open one has a lower count.
   claim if result is some(at) {
     every other in points {
-      if other.is_open() { points[at].buckets.size <= other.buckets.size }
+      if other.is_open() { points[at].count() <= other.count() }
     }
   }
 
-  furthest_behind = try points.min_by(point => (not point.is_open(), point.buckets.size))
-  fewest = furthest_behind.buckets.size
+  lowest = lowest_count(points)
   for at, point in points {
-    if point.is_open() and not occupied[at] and point.buckets.size == fewest { return at }
+    if point.is_open() and not occupied[at] and point.count() == lowest { return at }
   }
 
   none

@@ -1,8 +1,13 @@
 import ./point { Limits }
 
+fn unopened() -> Point {
+  Point.new(Limits { cutoff: 20, recent_buckets: 2, bucket_blocks: 1 })
+}
+
 // A point that has given buckets of these grades. It closes if the last two average below 20%.
-fn drawn(grades: [Size]) -> Point {
-  var point = Point.new(Limits { cutoff: 20, recent_buckets: 2, bucket_blocks: 1 })
+fn drawn(grades: [Size], first_count: Size = 0) -> Point {
+  var point = unopened()
+  point.open(first_count)
   for grade in grades {
     if not point.is_open() { panic("the test drew from a closed point") }
     point.record(Assay { blocks: 1, iron: grade * 100 })
@@ -39,4 +44,25 @@ test "equally rich points are taken in the plan's order" {
 
 test "a loader waits if every point is closed or in use" {
   expect choose(each(Rule.all), [drawn([0, 0]), drawn([60])], [false, true]) is none
+}
+
+test "neither rule picks a point that hasn't opened, or waits for one" {
+  rule = each(Rule.all)
+  expect choose(rule, [unopened(), drawn([60, 60]), unopened()], all_free) == 1
+  expect choose(rule, [unopened()], [false]) is none
+}
+
+test "even drawing goes by counts, so a late point doesn't catch up" {
+  points = [drawn([60], first_count: 2), drawn([60, 60]), drawn([], first_count: 2)]
+  expect choose(:even, points, all_free) == 1
+  expect choose(:even, points, [false, true, true]) is none
+}
+
+test "chasing takes a late point as untried, whatever its count" {
+  expect choose(:richest, [drawn([100]), drawn([], first_count: 5)], [false, false]) == 1
+}
+
+test "the lowest count is of the open points alone" {
+  expect lowest_count([unopened(), drawn([0, 0]), drawn([60], 3), drawn([60, 60, 60])]) == 3
+  expect lowest_count([unopened(), drawn([0, 0])]) == 0
 }

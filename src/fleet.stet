@@ -134,7 +134,8 @@ pub fn Fleet.new(plan: Plan, rule: Rule) -> Fleet {
   claim result.plan == plan and result.rule == rule and not result.has_given_up()
   claim every point in result.points { point.buckets.is_empty() }
 
-  points = plan.points.map(_ => Point.new(plan.limits()))
+  var points = plan.points.map(_ => Point.new(plan.limits()))
+  for edit point in points { point.open(count: 0) }
   tunnels = List.filled(points.size, Tunnel.free)
   var fleet = Fleet { plan, rule, points, now: 0, next: none, tunnels }
   fleet.advance(from: 0)

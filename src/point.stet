@@ -8,7 +8,7 @@ pub type Count = Int where 1 <= it <= 1000
 
 pub data Limits { cutoff: Cutoff, recent_buckets: Count, bucket_blocks: Count }
 
-pub type Status = open | below_cutoff | dry
+pub type Status = unopened | open | below_cutoff | dry
 
 pub type Point {
   pub readonly limits: Limits,
@@ -16,11 +16,14 @@ pub type Point {
   // The recent buckets together, which is all of them while there are few.
   pub readonly recent: Assay,
   pub readonly status: Status,
+  // What its count was as it opened.
+  pub readonly first_count: Int,
 }
   claim @recent.blocks == recent_part(@buckets, @limits).sum(bucket => bucket.blocks)
   claim @recent.iron == recent_part(@buckets, @limits).sum(bucket => bucket.iron)
-  // A point is closed exactly when it has a reason to be.
+  // A point gives nothing until it opens, and is closed exactly when it has a reason to be.
   claim match @status {
+    :unopened => @buckets.is_empty()
     :open => not is_poor(@buckets, @limits) and not ends_short(@buckets, @limits)
     :below_cutoff => is_poor(@buckets, @limits)
     :dry => ends_short(@buckets, @limits)
@@ -28,7 +31,7 @@ pub type Point {
   // No bucket was drawn after the ones before it had averaged below the cutoff.
   claim every drawn in 0..@buckets.size { not is_poor(@buckets[..drawn], @limits) }
   // Closing is for good.
-  claim every method { old @status is :open or self == old self }
+  claim every method { not (old self).is_closed() or self == old self }
 
 spec fn recent_part(buckets: [Assay], limits: Limits) -> [Assay] {
   buckets[max(buckets.size - limits.recent_buckets, 0)..]
@@ -46,16 +49,36 @@ spec fn ends_short(buckets: [Assay], limits: Limits) -> Bool {
 }
 
 pub fn Point.new(limits: Limits) -> Point {
-  claim result.is_open() and result.buckets.is_empty() and result.limits == limits
+  claim result.status is :unopened and result.buckets.is_empty() and result.limits == limits
 
-  Point { limits, buckets: [], recent: Assay { blocks: 0, iron: 0 }, status: :open }
+  Point {
+    limits,
+    buckets: [],
+    recent: Assay { blocks: 0, iron: 0 },
+    status: :unopened,
+    first_count: 0,
+  }
 }
 
 pub fn Point.is_open(self) -> Bool { @status is :open }
 
+pub fn Point.is_closed(self) -> Bool { @status is :below_cutoff | :dry }
+
+// What Even goes by, in place of the real buckets, so that a late point has no catching up to do.
+pub fn Point.count(self) -> Int { @first_count + @buckets.size }
+
+pub fn Point.open(edit self, count: Int) {
+  proved require @status is :unopened
+  claim @is_open() and @count() == count and @buckets.is_empty() and @limits == old @limits
+
+  @status = :open
+  @first_count = count
+}
+
 pub fn Point.record(edit self, bucket: Assay) {
   proved require @is_open()
   claim @buckets == old @buckets + [bucket] and @limits == old @limits
+  claim @first_count == old @first_count and @status is not :unopened
 
   @buckets.push(bucket)
   recent = @buckets.last_items(@limits.recent_buckets)

@@ -1,6 +1,7 @@
 // The point's status after each of these buckets, with a cutoff of 30% over the last three.
 fn statuses(grades: [Grade]) -> List<Status> {
   var point = Point.new(Limits { cutoff: 30, recent_buckets: 3, bucket_blocks: 2 })
+  point.open(count: 0)
   var seen = List<Status>()
   for grade in grades {
     if not point.is_open() { break }
@@ -26,7 +27,18 @@ test "an average that's exactly the cutoff isn't below it" {
 
 test "a bucket that isn't full closes the point, however rich it is" {
   var point = Point.new(Limits { cutoff: 30, recent_buckets: 3, bucket_blocks: 2 })
+  point.open(count: 0)
   blocks = each(0, 1)
   point.record(Assay { blocks, iron: blocks * 10_000 })
   expect point.status is :dry
+}
+
+test "a late point's count goes on from where it started, but the cutoff goes by real buckets" {
+  var point = Point.new(Limits { cutoff: 30, recent_buckets: 2, bucket_blocks: 1 })
+  expect not point.is_open() and not point.is_closed()
+  point.open(count: 7)
+  point.record(Assay { blocks: 1, iron: 0 })
+  expect point.count() == 8 and point.is_open()
+  point.record(Assay { blocks: 1, iron: 0 })
+  expect point.status is :below_cutoff
 }

@@ -12,6 +12,7 @@ pub table title(rule: Rule) -> Str {
 }
 
 table describe(status: Status) -> Str {
+  :unopened     => "never opened"
   :open         => "still open"
   :below_cutoff => "closed: below cutoff"
   :dry          => "closed: ran dry"
