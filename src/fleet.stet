@@ -1,9 +1,11 @@
 // The loaders at work. A loader leaves the tip, drives to its point, scoops as it arrives, finishes
-// loading and drives back. Its tunnel is its own for the whole trip.
+// loading and drives back. Its tunnel is its own for the whole trip. Points open in the plan's
+// order, each after its own pause.
 //
 // A fleet is only told the assay of each bucket. Keep the cave out of this module, so that nothing
 // here can look into the rock.
 import ./dispatch { Rule }
+import ./order { Order }
 import ./plan { Plan }
 import ./point { Point }
 import ./rock { Assay }
@@ -11,10 +13,15 @@ import ./rock { Assay }
 // Where and when a bucket is scooped. `point` is a position in the plan's points.
 pub data Draw { point: Size, second: Int }
 
+// The seconds at which a point opened, and at which the loader with its last bucket got back.
+pub data Span { opened: Int? = none, finished: Int? = none }
+
 pub type Fleet {
   pub readonly plan: Plan,
   pub readonly rule: Rule,
+  pub readonly order: Order,
   pub readonly points: List<Point>,
+  pub readonly spans: List<Span>,
   pub readonly now: Int,
   // The bucket that a loader is about to scoop, or none once the work is over.
   pub readonly next: Draw?,
@@ -51,19 +58,22 @@ pub spec fn Fleet.has_given_up(self) -> Bool {
   @next is none and @plan.hours is none and any point in @points { point.status is :open }
 }
 
-// What's happening in a point's tunnel, and the second at which it ends.
-type Tunnel = free | outbound(Int) | returning(Int)
+// What's happening in a point's tunnel, and the second at which it ends. Before its point opens,
+// it's `waiting` for other points to be finished, and then `pausing` for its delay.
+type Tunnel = waiting | pausing(Int) | free | outbound(Int) | returning(Int)
+
+fn Tunnel.has_loader(self) -> Bool { self is :outbound(_) | :returning(_) }
 
 fn Tunnel.next_event(self) -> Int? {
   match self {
-    :free => none
-    :outbound(second) | :returning(second) => second
+    :waiting | :free => none
+    :pausing(second) | :outbound(second) | :returning(second) => second
   }
 }
 
 fn first_event(tunnels: [Tunnel]) -> Int? {
   claim if result is none {
-    every tunnel in tunnels { tunnel is :free }
+    every tunnel in tunnels { tunnel is :waiting | :free }
   }
 
   var first: Int? = none
@@ -92,7 +102,7 @@ spec fn heading_for_behind(tunnels: [Tunnel], points: [Point]) -> Bool {
   }
 }
 
-spec fn loaders_out(tunnels: [Tunnel]) -> Int { tunnels.count(tunnel => tunnel is not :free) }
+spec fn loaders_out(tunnels: [Tunnel]) -> Int { tunnels.count(tunnel => tunnel.has_loader()) }
 
 // No loader has been sent past a free, open point that outranks its own.
 spec fn sent_to_richest(before: [Tunnel], after: [Tunnel], points: [Point]) -> Bool {
@@ -109,7 +119,7 @@ fn send_loaders(edit tunnels: [Tunnel], points: [Point], plan: Plan, rule: Rule,
   claim if heading_for_open(old tunnels, points) { heading_for_open(tunnels, points) }
   claim loaders_out(tunnels) <= max(loaders_out(old tunnels), plan.loaders)
   claim if points.any(point => point.is_open()) {
-    any tunnel in tunnels { tunnel is not :free }
+    any tunnel in tunnels { tunnel.has_loader() }
   }
 
   claim if rule is :even and heading_for_behind(old tunnels, points) {
@@ -118,10 +128,10 @@ fn send_loaders(edit tunnels: [Tunnel], points: [Point], plan: Plan, rule: Rule,
 
   claim if rule is :richest { sent_to_richest(old tunnels, tunnels, points) }
 
-  var occupied = tunnels.map(tunnel => tunnel is not :free)
+  var occupied = tunnels.map(tunnel => tunnel.has_loader())
   for _out in occupied.count(is_occupied => is_occupied)..plan.loaders {
     invariant occupied.size == tunnels.size and _out == loaders_out(tunnels)
-    invariant every i, tunnel in tunnels { occupied[i] == (tunnel is not :free) }
+    invariant every i, tunnel in tunnels { occupied[i] == tunnel.has_loader() }
     invariant if rule is :richest { sent_to_richest(old tunnels, tunnels, points) }
 
     at = dispatch.choose(rule, points, occupied) else return
@@ -130,14 +140,40 @@ fn send_loaders(edit tunnels: [Tunnel], points: [Point], plan: Plan, rule: Rule,
   }
 }
 
+// Starts the pause of each point that has no others left to wait for. One that wouldn't open in
+// time goes on waiting, so that its pause can't make the run any longer.
+fn start_pauses(edit tunnels: [Tunnel], spans: [Span], plan: Plan, order: Order, now: Int) {
+  for at in 0..tunnels.size {
+    if tunnels[at] is :waiting and order.after[at].all(other => spans[other].finished is not none) {
+      due = now + plan.points[at].delay_seconds
+      if has_time_left(plan, due) { tunnels[at] = :pausing(due) }
+    }
+  }
+}
+
+// Opens each point whose pause is over.
+fn open_points(edit tunnels: [Tunnel], edit points: [Point], edit spans: [Span], now: Int) {
+  if not tunnels.has(:pausing(now)) { return }
+  count = dispatch.lowest_count(points)
+  for at in 0..tunnels.size {
+    if tunnels[at] == :pausing(now) {
+      tunnels[at] = :free
+      points[at].open(count)
+      spans[at].opened = now
+    }
+  }
+}
+
 pub fn Fleet.new(plan: Plan, rule: Rule) -> Fleet {
   claim result.plan == plan and result.rule == rule and not result.has_given_up()
   claim every point in result.points { point.buckets.is_empty() }
 
-  var points = plan.points.map(_ => Point.new(plan.limits()))
-  for edit point in points { point.open(count: 0) }
-  tunnels = List.filled(points.size, Tunnel.free)
-  var fleet = Fleet { plan, rule, points, now: 0, next: none, tunnels }
+  order = Order(plan.points) catch _ { panic("the order was checked as the plan was read") }
+  points = plan.points.map(_ => Point.new(plan.limits()))
+  spans = List.filled(points.size, Span {})
+  var tunnels = List.filled(points.size, Tunnel.waiting)
+  start_pauses(edit tunnels, spans, plan, order, now: 0)
+  var fleet = Fleet { plan, rule, order, points, spans, now: 0, next: none, tunnels }
   fleet.advance(from: 0)
   fleet
 }
@@ -157,7 +193,9 @@ pub fn Fleet.record(edit self, bucket: Assay) {
   back = @now + @plan.loading_seconds + @plan.points[draw.point].travel_seconds
   @tunnels[draw.point] = :returning(back)
   @next = none
-  @advance(from: draw.point + 1)
+
+  // This tunnel gets another turn, since a trip that takes no time is back already.
+  @advance(from: draw.point)
 }
 
 // Lets time pass until a loader is at its point, or the last one is back for good. The tunnels
@@ -175,12 +213,17 @@ fn Fleet.advance(edit self, from: Size) {
     for point in first..@tunnels.size {
       if @tunnels[point] == :returning(@now) {
         @tunnels[point] = :free
+        if @points[point].is_closed() {
+          @spans[point].finished = @now
+          start_pauses(edit @tunnels, @spans, @plan, @order, @now)
+        }
       } else if @tunnels[point] == :outbound(@now) {
         @next = Draw { point, second: @now }
         return
       }
     }
 
+    open_points(edit @tunnels, edit @points, edit @spans, @now)
     if has_time_left(@plan, @now) { send_loaders(edit @tunnels, @points, @plan, @rule, @now) }
     @now = first_event(@tunnels) else return
     first = 0

@@ -3,7 +3,7 @@
 import random
 import ./cave { BlockId, Cave, Cell }
 import ./dispatch { Rule }
-import ./fleet { Draw, Fleet, are_even, follow_plan }
+import ./fleet { Draw, Fleet, Span, are_even, follow_plan }
 import ./grid { Grid, Position }
 import ./plan { Plan }
 import ./point { Point }
@@ -15,6 +15,7 @@ pub data Outcome {
   rule: Rule,
   cave: Cave,
   points: List<Point>,
+  spans: List<Span>,
   draws: List<Draw>,
   assays: ProofOnly<List<Assay>>,
   seconds: Int,
@@ -148,6 +149,7 @@ pub fn run(grid: Grid, plan: Plan, rule: Rule, seed: i128) -> Outcome uses nothi
     rule,
     cave,
     points: fleet.points,
+    spans: fleet.spans,
     draws,
     assays: proof_only(assays),
     seconds: fleet.now,

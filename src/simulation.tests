@@ -1,6 +1,7 @@
 import ./grid { Ground, Shape }
 import ./plan { Site, TimeLimit }
 import ./rock { Rock }
+import ./tally
 
 // A's column is poor and near, and B's is rich and far. With no spread, chance plays no part.
 fn two_columns(rule: Rule, loaders: Int = 1, hours: TimeLimit? = none) -> Outcome {
@@ -64,8 +65,11 @@ type Few = Int where 1 <= it <= 3
 type Several = Int where 1 <= it <= 50
 type Moments = u32 where it <= 4
 type TravelTimes = List<Moments> where it.size >= 1
+type Pause = u32 where it <= 40
+type Place = Int where 0 <= it < 40
 
-// A small mine, with a point for each travel time. Its rock is made from the seed.
+// A small mine, with a point for each travel time. Its rock is made from the seed. A place counts
+// around the points, and `links` has pairs of which one waits for the other.
 data Case {
   seed: u32,
   rule: Rule,
@@ -75,6 +79,28 @@ data Case {
   recent_buckets: Few,
   bucket_blocks: Few,
   has_time_limit: Bool,
+  links: List<(Place, Place)> = [],
+  delays: List<Pause> = [],
+}
+
+// Of two linked points, the one that's later in a shuffled order waits, so there's no circle.
+fn Case.after(self) -> List<List<Int>> {
+  var ranks = List.filled_by(@travel.size, at => at), rng = random.new(@seed)
+  rng.shuffle(edit ranks)
+  var after = List.filled(@travel.size, List<Int>())
+  for (a, b) in @links {
+    pair = [a % @travel.size, b % @travel.size].sorted_by(at => ranks[at])
+    if pair[0] != pair[1] { after[pair[1]].push(pair[0]) }
+  }
+
+  after
+}
+
+fn Case.delay(self, at: Int) -> u32 { @delays.get(at) else 0 }
+
+// Runs a test on this case, and again with every point open from the start.
+fn Case.with_and_without_order(self) -> Case {
+  if each(true, false) { self } else { Case { ..self, links: [], delays: [] } }
 }
 
 fn Case.grid(self) -> Grid {
@@ -90,9 +116,18 @@ fn Case.grid(self) -> Grid {
 }
 
 fn Case.plan(self) -> Plan {
+  after = @after()
   Plan {
     points: List.filled_by(@travel.size, at => {
-      Site { name: "{at}", x: 1 + at, y: 1 + at % 2, z: 1, travel_seconds: @travel[at] }
+      Site {
+        name: "{at}",
+        x: 1 + at,
+        y: 1 + at % 2,
+        z: 1,
+        travel_seconds: @travel[at],
+        after: after[at].map(other => "{other}"),
+        delay_seconds: @delay(at),
+      }
     }),
     cutoff: 30,
     recent_buckets: @recent_buckets,
@@ -110,7 +145,11 @@ data ModelPoint {
   is_closed: Bool = false,
   scoop_at: Int? = none,
   free_at: Int = 0,
+  opened: Int? = none,
+  count: Int = 0,
 }
+
+fn ModelPoint.is_open(self) -> Bool { @opened is not none and not @is_closed }
 
 fn ModelPoint.is_busy(self, now: Int) -> Bool { @scoop_at is not none or @free_at > now }
 
@@ -122,20 +161,23 @@ fn ModelPoint.average(self, count: Size) -> F64 {
 fn model_choice(points: [ModelPoint], case: Case, now: Int) -> Int? {
   free = List
     .filled_by(points.size, at => at)
-    .filter(at => not points[at].is_closed and not points[at].is_busy(now))
+    .filter(at => points[at].is_open() and not points[at].is_busy(now))
   if case.rule is :richest {
     return free.sorted_by(at => -points[at].average(case.recent_buckets)).first()
   }
 
   free.first_where(at => {
-    points.all(other => other.is_closed or other.grades.size >= points[at].grades.size)
+    points.all(other => not other.is_open() or other.count >= points[at].count)
   })
 }
 
-fn model_draws(case: Case, buckets: [List<rock.Assay>]) -> List<Draw> {
+data ModelRun { draws: List<Draw>, spans: List<Span>, seconds: Int, busy_seconds: Int }
+
+fn model_run(case: Case, buckets: [List<rock.Assay>]) -> ModelRun {
+  after = case.after()
   var points = List.filled(case.travel.size, ModelPoint {}), draws = List<Draw>()
-  var now = 0
-  while now < 400 * points.size {
+  var now = 0, busy_seconds = 0
+  while now < 440 * points.size {
     for at in 0..points.size {
       edit point = points[at]
       if point.scoop_at != now { continue }
@@ -145,12 +187,24 @@ fn model_draws(case: Case, buckets: [List<rock.Assay>]) -> List<Draw> {
 
       // Full buckets are the same size, so their iron stands for their grade, with no rounding.
       point.grades.push(F64(bucket.iron))
+      point.count += 1
       point.is_closed = bucket.blocks < case.bucket_blocks
         or (point.grades.size >= case.recent_buckets
           and point.average(case.recent_buckets) < F64(3000 * case.bucket_blocks))
     }
 
     is_too_late = case.has_time_limit and now >= 36
+    for at, earlier in after {
+      if is_too_late or points[at].opened is not none { continue }
+      since = now - case.delay(at)
+      if since >= 0
+          and earlier.all(other => points[other].is_closed and points[other].free_at <= since) {
+        points[at].count =
+          points.filter(each => each.is_open()).map(each => each.count).min() else 0
+        points[at].opened = now
+      }
+    }
+
     while not is_too_late and points.count(point => point.is_busy(now)) < case.loaders {
       at = model_choice(points, case, now) else break
       points[at].scoop_at = now + case.travel[at]
@@ -158,15 +212,30 @@ fn model_draws(case: Case, buckets: [List<rock.Assay>]) -> List<Draw> {
     }
 
     // A loader with no way to drive scoops in the second that it sets out.
-    if not points.any(point => point.scoop_at == now) { now += 1 }
+    if not points.any(point => point.scoop_at == now) {
+      busy_seconds += points.count(point => point.is_busy(now))
+      now += 1
+    }
   }
 
-  draws
+  spans = points.map(point => {
+    Span { opened: point.opened, finished: if point.is_closed { point.free_at } else { none } }
+  })
+
+  ModelRun { draws, spans, seconds: points.map(point => point.free_at).max() else 0, busy_seconds }
+}
+
+fn check_against_model(case: Case) {
+  outcome = run(case.grid(), case.plan(), case.rule, case.seed)
+  model = model_run(case, outcome.points.map(point => point.buckets))
+  expect outcome.draws == model.draws
+  expect outcome.spans == model.spans and outcome.seconds == model.seconds
+  whole = case.loaders * model.seconds
+  expect tally.idle(outcome, case.plan()) == tally.Ratio { part: whole - model.busy_seconds, whole }
 }
 
 test "matches a model that ticks each second and sees only bucket grades" (case: Case) {
-  outcome = run(case.grid(), case.plan(), case.rule, case.seed)
-  expect outcome.draws == model_draws(case, outcome.points.map(point => point.buckets))
+  check_against_model(case.with_and_without_order())
 }
 
 test "matches that model in a mine of forty points" {
@@ -179,15 +248,34 @@ test "matches that model in a mine of forty points" {
     recent_buckets: 2,
     bucket_blocks: 2,
     has_time_limit: false,
+    links: List.filled_by(36, at => (Place(at), Place(at + 4))),
+    delays: List.filled_by(40, at => Pause(at % 7)),
   }
 
-  outcome = run(case.grid(), case.plan(), case.rule, case.seed)
-  expect outcome.draws == model_draws(case, outcome.points.map(point => point.buckets))
+  check_against_model(case.with_and_without_order())
 }
 
-test "a run ends with every point closed, and its records match the cave's buckets" (case: Case) {
+test "matches that model when much happens in the same second" {
+  seed = u32(each(0..150))
+  var rng = random.new(seed)
+  check_against_model(Case {
+    seed,
+    rule: each(Rule.all),
+    travel: List.filled_by(6, _ => u32(rng.below(2))),
+    loading: u32(rng.below(3) / 2),
+    loaders: 1 + rng.below(4),
+    recent_buckets: 1,
+    bucket_blocks: 1,
+    has_time_limit: rng.below(2) == 0,
+    links: List.filled_by(4, _ => (Place(rng.below(6)), Place(rng.below(6)))),
+    delays: List.filled_by(6, _ => Pause(rng.below(3) / 2)),
+  })
+}
+
+test "a run ends with every point closed, and its records match the cave's buckets" (mine: Case) {
+  case = mine.with_and_without_order()
   outcome = run(case.grid(), case.plan(), case.rule, case.seed)
-  expect case.has_time_limit or outcome.points.all(point => not point.is_open())
+  expect case.has_time_limit or outcome.points.all(point => point.is_closed())
   expect outcome.draws.size == outcome.cave.buckets.size
   var records = List.filled(case.travel.size, List<rock.Assay>())
   for i, bucket in outcome.cave.buckets {
@@ -200,6 +288,7 @@ test "a run ends with every point closed, and its records match the cave's bucke
   again = run(case.grid(), case.plan(), case.rule, case.seed)
   expect again.rule == outcome.rule and again.seconds == outcome.seconds
   expect again.points == outcome.points and again.draws == outcome.draws
+  expect again.spans == outcome.spans
   expect again.cave.shape == outcome.cave.shape and again.cave.spread == outcome.cave.spread
   expect again.cave.cells == outcome.cave.cells and again.cave.rocks == outcome.cave.rocks
   expect again.cave.buckets == outcome.cave.buckets
