@@ -345,7 +345,7 @@ test "both rules get the same luck, so with one point they tie on every seed" wi
 
 // With no spread and one block to a bucket, a run can be worked out by hand.
 fn run_in_order(grid: Str, settings: Str, points: Str, options: Str = "") -> CommandResult {
-  usual = `"cutoff": 30, "recent_buckets": 1, "bucket_blocks": 1, "spread": 0`
+  usual = `"cutoff": 30, "bucket_blocks": 1, "spread": 0`
   write_file("grid", grid)
   write_file("plan", "\{{usual}, {settings}, \"points\": [{points}]}")
   run_command("grid plan --section y=1 {options}")
@@ -357,7 +357,7 @@ test "an unknown name in `after` is refused" with scenarios {
     \{"name": "South", "x": 2, "y": 1, "z": 1, "travel_seconds": 30, "after": ["Nroth"]}
     """
   with_tool(() => {
-    expect run_in_order("w w\n\n60 60\n", `"loaders": 1`, points)
+    expect run_in_order("w w\n\n60 60\n", `"recent_buckets": 1`, points)
       == refusal(`plan: point "South" is after "Nroth", but no point has that name`)
   })
 }
@@ -370,7 +370,346 @@ test "points that wait in a circle are refused" with scenarios {
     \{"name": "South", "x": 4, "y": 1, "z": 1, "travel_seconds": 30, "after": ["North"]}
     """
   with_tool(() => {
-    expect run_in_order("w w w w\n\n60 60 60 60\n", `"loaders": 1`, points)
+    expect run_in_order("w w w w\n\n60 60 60 60\n", `"recent_buckets": 1`, points)
       == refusal(`plan: points wait in a circle: "North" after "South" after "North"`)
+  })
+}
+
+test "a ring opens a pause after the one before it is finished" with scenarios {
+  blocks = "w w\n\n50 40\n\n60 60\n"
+  points = """
+    \{"name": "R1", "x": 1, "y": 1, "z": 1, "travel_seconds": 30},
+    \{"name": "R2", "x": 2, "y": 1, "z": 1, "travel_seconds": 20, "after": ["R1"], "delay_seconds": 600}
+    """
+  expected = """
+    Cave: 2 x 1 x 3 cells, with 4 blocks of ore
+    Plan: 2 points, 2 loaders, cutoff 30.00% over 1 bucket, seed 1
+
+    Totals                   Even  Richest
+    Recovery               100.0%   100.0%
+    Dilution                33.3%    33.3%
+    Grade drawn             35.0%    35.0%
+    Ore blocks recovered        4        4
+    Ore blocks stranded         0        0
+    Waste blocks drawn          2        2
+    Buckets                     6        6
+    Time                  0:21:00  0:21:00
+    Loaders idle            73.8%    73.8%
+
+    So far   Even: recovery  dilution  Richest: recovery  dilution
+    0:05:15           50.0%     33.3%              50.0%     33.3%
+    0:10:30           50.0%     33.3%              50.0%     33.3%
+    0:15:45           50.0%     33.3%              50.0%     33.3%
+    0:21:00          100.0%     33.3%             100.0%     33.3%
+
+    Even, by point  Buckets  Ore  Waste  Grade   Opened  Finished  Status
+    R1                    3    2      1  36.7%  0:00:00   0:06:00  closed: below cutoff
+    R2                    3    2      1  33.3%  0:16:00   0:21:00  closed: below cutoff
+
+    Richest, by point  Buckets  Ore  Waste  Grade   Opened  Finished  Status
+    R1                       3    2      1  36.7%  0:00:00   0:06:00  closed: below cutoff
+    R2                       3    2      1  33.3%  0:16:00   0:21:00  closed: below cutoff
+
+    Cross section at y=1
+    z  Even: 0 stranded  Richest: 0 stranded
+    3  ··                ··
+    2  ··                ··
+    1  ▲▲                ▲▲
+    x  1                 1
+
+    █ stranded ore   · waste   # solid rock   ▲ loading point   (a blank is a void)
+
+    """
+  with_tool(() => {
+    expect run_in_order(blocks, `"recent_buckets": 1, "loaders": 2`, points)
+      == CommandResult { stdout: expected }
+  })
+}
+
+test "a late point doesn't hog the loader under Even" with scenarios {
+  blocks = "w w w\n\n60 w 50\n\n60 w 50\n\n60 w 50\n\n60 w 50\n\n60 w 50\n\n60 w 50\n\n60 40 50\n\n60 40 20\n"
+  points = """
+    \{"name": "A", "x": 1, "y": 1, "z": 1, "travel_seconds": 30},
+    \{"name": "B", "x": 2, "y": 1, "z": 1, "travel_seconds": 30},
+    \{"name": "C", "x": 3, "y": 1, "z": 1, "travel_seconds": 30, "after": ["B"]}
+    """
+  expected = """
+    Cave: 3 x 1 x 9 cells, with 18 blocks of ore
+    Plan: 3 points, 1 loader, cutoff 30.00% over 2 buckets, time limit 0.36 h, seed 1
+
+    Totals                   Even  Richest
+    Recovery                55.6%    55.6%
+    Dilution                 9.1%     9.1%
+    Grade drawn             46.4%    50.9%
+    Ore blocks recovered       10       10
+    Ore blocks stranded         8        8
+    Waste blocks drawn          1        1
+    Buckets                    11       11
+    Time                  0:22:00  0:22:00
+    Loaders idle             0.0%     0.0%
+
+    So far   Even: recovery  dilution  Richest: recovery  dilution
+    0:05:30           16.7%      0.0%              16.7%      0.0%
+    0:11:00           27.8%     16.7%              33.3%      0.0%
+    0:16:30           44.4%     11.1%              50.0%      0.0%
+    0:22:00           55.6%      9.1%              55.6%      9.1%
+
+    Even, by point  Buckets  Ore  Waste  Grade   Opened  Finished  Status
+    A                     6    6      0  60.0%  0:00:00         -  still open
+    B                     3    2      1  26.7%  0:00:00   0:12:00  closed: below cutoff
+    C                     2    2      0  35.0%  0:12:00         -  still open
+
+    Richest, by point  Buckets  Ore  Waste  Grade   Opened  Finished  Status
+    A                        9    8      1  53.3%  0:00:00         -  still open
+    B                        2    2      0  40.0%  0:00:00         -  still open
+    C                        0    0      0      -        -         -  never opened
+
+    Cross section at y=1
+    z  Even: 8 stranded  Richest: 8 stranded
+    9  ···               ···
+    8  ···               ··█
+    7  ···               ··█
+    6  ··█               ··█
+    5  ··█               ··█
+    4  ··█               ··█
+    3  ··█               ··█
+    2  █·█               ··█
+    1  ▲▲▲               ▲▲▲
+    x  1                 1
+
+    █ stranded ore   · waste   # solid rock   ▲ loading point   (a blank is a void)
+
+    """
+  with_tool(() => {
+    expect run_in_order(blocks, `"recent_buckets": 2, "hours": 0.36`, points)
+      == CommandResult { stdout: expected }
+  })
+}
+
+test "a point waits for the last of several that come later in the plan" with scenarios {
+  blocks = "w w\n\n50 w\n\n60 60\n\n55 45\n\n65 45\n"
+  points = """
+    \{"name": "Low", "x": 1, "y": 1, "z": 1, "travel_seconds": 60, "after": ["U1", "U2", "U1"]},
+    \{"name": "U1", "x": 1, "y": 1, "z": 3, "travel_seconds": 30},
+    \{"name": "U2", "x": 2, "y": 1, "z": 3, "travel_seconds": 15, "after": [], "delay_seconds": 45}
+    """
+  expected = """
+    Cave: 2 x 1 x 5 cells, with 7 blocks of ore
+    Plan: 3 points, 2 loaders, cutoff 30.00% over 1 bucket, seed 1
+
+    Totals                   Even  Richest
+    Recovery                71.4%    71.4%
+    Dilution                37.5%    37.5%
+    Grade drawn             36.3%    36.3%
+    Ore blocks recovered        5        5
+    Ore blocks stranded         2        2
+    Waste blocks drawn          3        3
+    Buckets                     8        8
+    Time                  0:15:00  0:15:00
+    Loaders idle            40.0%    40.0%
+
+    So far   Even: recovery  dilution  Richest: recovery  dilution
+    0:03:45           42.9%     25.0%              42.9%     25.0%
+    0:07:30           57.1%     33.3%              57.1%     33.3%
+    0:11:15           71.4%     28.6%              71.4%     28.6%
+    0:15:00           71.4%     37.5%              71.4%     37.5%
+
+    Even, by point  Buckets  Ore  Waste  Grade   Opened  Finished  Status
+    Low                   3    2      1  40.0%  0:06:00   0:15:00  closed: below cutoff
+    U1                    3    2      1  36.7%  0:00:00   0:06:00  closed: below cutoff
+    U2                    2    1      1  30.0%  0:00:45   0:04:00  closed: below cutoff
+
+    Richest, by point  Buckets  Ore  Waste  Grade   Opened  Finished  Status
+    Low                      3    2      1  40.0%  0:06:00   0:15:00  closed: below cutoff
+    U1                       3    2      1  36.7%  0:00:00   0:06:00  closed: below cutoff
+    U2                       2    1      1  30.0%  0:00:45   0:03:45  closed: below cutoff
+
+    Cross section at y=1
+    z  Even: 2 stranded  Richest: 2 stranded
+    5  ··                ··
+    4  ··                ··
+    3  ▲▲                ▲▲
+    2  ·█                ·█
+    1  ▲█                ▲█
+    x  1                 1
+
+    █ stranded ore   · waste   # solid rock   ▲ loading point   (a blank is a void)
+
+    """
+  with_tool(() => {
+    expect run_in_order(blocks, `"recent_buckets": 1, "loaders": 2`, points)
+      == CommandResult { stdout: expected }
+  })
+}
+
+test "a point that's due just as the hours are up never opens" with scenarios {
+  blocks = "w w w\n\n60 60 60\n"
+  points = """
+    \{"name": "A", "x": 1, "y": 1, "z": 1, "travel_seconds": 30},
+    \{"name": "B", "x": 2, "y": 1, "z": 1, "travel_seconds": 30, "after": ["A"], "delay_seconds": 120},
+    \{"name": "C", "x": 3, "y": 1, "z": 1, "travel_seconds": 30, "after": ["B"]}
+    """
+  expected = """
+    Cave: 3 x 1 x 2 cells, with 3 blocks of ore
+    Plan: 3 points, 1 loader, cutoff 30.00% over 1 bucket, time limit 0.10 h, seed 1
+
+    Totals                   Even  Richest
+    Recovery                33.3%    33.3%
+    Dilution                50.0%    50.0%
+    Grade drawn             30.0%    30.0%
+    Ore blocks recovered        1        1
+    Ore blocks stranded         2        2
+    Waste blocks drawn          1        1
+    Buckets                     2        2
+    Time                  0:04:00  0:04:00
+    Loaders idle             0.0%     0.0%
+
+    So far   Even: recovery  dilution  Richest: recovery  dilution
+    0:01:00           33.3%      0.0%              33.3%      0.0%
+    0:02:00           33.3%      0.0%              33.3%      0.0%
+    0:03:00           33.3%     50.0%              33.3%     50.0%
+    0:04:00           33.3%     50.0%              33.3%     50.0%
+
+    Even, by point  Buckets  Ore  Waste  Grade   Opened  Finished  Status
+    A                     2    1      1  30.0%  0:00:00   0:04:00  closed: below cutoff
+    B                     0    0      0      -        -         -  never opened
+    C                     0    0      0      -        -         -  never opened
+
+    Richest, by point  Buckets  Ore  Waste  Grade   Opened  Finished  Status
+    A                        2    1      1  30.0%  0:00:00   0:04:00  closed: below cutoff
+    B                        0    0      0      -        -         -  never opened
+    C                        0    0      0      -        -         -  never opened
+
+    Cross section at y=1
+    z  Even: 2 stranded  Richest: 2 stranded
+    2  ···               ···
+    1  ▲▲▲               ▲▲▲
+    x  1                 1
+
+    █ stranded ore   · waste   # solid rock   ▲ loading point   (a blank is a void)
+
+    """
+  with_tool(() => {
+    expect run_in_order(blocks, `"recent_buckets": 1, "hours": 0.1`, points)
+      == CommandResult { stdout: expected }
+  })
+}
+
+test "a point whose rock was drawn away still opens, and runs dry" with scenarios {
+  blocks = "# w\n\n50 w\n\n60 40\n"
+  points = """
+    \{"name": "Low", "x": 1, "y": 1, "z": 1, "travel_seconds": 30},
+    \{"name": "High", "x": 1, "y": 1, "z": 2, "travel_seconds": 10, "after": ["Low"]},
+    \{"name": "Next", "x": 2, "y": 1, "z": 1, "travel_seconds": 30, "after": ["High"], "delay_seconds": 40}
+    """
+  expected = """
+    Cave: 2 x 1 x 3 cells, with 3 blocks of ore
+    Plan: 3 points, 1 loader, cutoff 30.00% over 1 bucket, seed 1
+
+    Totals                   Even  Richest
+    Recovery               100.0%   100.0%
+    Dilution                25.0%    25.0%
+    Grade drawn             37.5%    37.5%
+    Ore blocks recovered        3        3
+    Ore blocks stranded         0        0
+    Waste blocks drawn          1        1
+    Buckets                     6        6
+    Time                  0:12:00  0:12:00
+    Loaders idle             5.6%     5.6%
+
+    So far   Even: recovery  dilution  Richest: recovery  dilution
+    0:03:00           66.7%      0.0%              66.7%      0.0%
+    0:06:00           66.7%      0.0%              66.7%      0.0%
+    0:09:00          100.0%      0.0%             100.0%      0.0%
+    0:12:00          100.0%     25.0%             100.0%     25.0%
+
+    Even, by point  Buckets  Ore  Waste  Grade   Opened  Finished  Status
+    Low                   3    2      0  55.0%  0:00:00   0:06:00  closed: ran dry
+    High                  1    0      0      -  0:06:00   0:07:20  closed: ran dry
+    Next                  2    1      1  20.0%  0:08:00   0:12:00  closed: below cutoff
+
+    Richest, by point  Buckets  Ore  Waste  Grade   Opened  Finished  Status
+    Low                      3    2      0  55.0%  0:00:00   0:06:00  closed: ran dry
+    High                     1    0      0      -  0:06:00   0:07:20  closed: ran dry
+    Next                     2    1      1  20.0%  0:08:00   0:12:00  closed: below cutoff
+
+    Cross section at y=1
+    z  Even: 0 stranded  Richest: 0 stranded
+    3  #·                #·
+    2  ▲·                ▲·
+    1  ▲▲                ▲▲
+    x  1                 1
+
+    █ stranded ore   · waste   # solid rock   ▲ loading point   (a blank is a void)
+
+    """
+  with_tool(() => {
+    expect run_in_order(blocks, `"recent_buckets": 1`, points) == CommandResult { stdout: expected }
+  })
+}
+
+test "a run in which no point opens takes no time" with scenarios {
+  blocks = "w\n\n60\n"
+  points = """
+    \{"name": "A", "x": 1, "y": 1, "z": 1, "travel_seconds": 30, "delay_seconds": 7200}
+    """
+  expected = """
+    Cave: 1 x 1 x 2 cells, with 1 block of ore
+    Plan: 1 point, 1 loader, cutoff 30.00% over 1 bucket, time limit 1.00 h, seed 1
+
+    Totals                   Even  Richest
+    Recovery                 0.0%     0.0%
+    Dilution                    -        -
+    Grade drawn                 -        -
+    Ore blocks recovered        0        0
+    Ore blocks stranded         1        1
+    Waste blocks drawn          0        0
+    Buckets                     0        0
+    Time                  0:00:00  0:00:00
+    Loaders idle                -        -
+
+    So far   Even: recovery  dilution  Richest: recovery  dilution
+    0:00:00            0.0%         -               0.0%         -
+    0:00:00            0.0%         -               0.0%         -
+    0:00:00            0.0%         -               0.0%         -
+    0:00:00            0.0%         -               0.0%         -
+
+    Even, by point  Buckets  Ore  Waste  Grade  Opened  Finished  Status
+    A                     0    0      0      -       -         -  never opened
+
+    Richest, by point  Buckets  Ore  Waste  Grade  Opened  Finished  Status
+    A                        0    0      0      -       -         -  never opened
+
+    Cross section at y=1
+    z  Even: 1 stranded  Richest: 1 stranded
+    2  ·                 ·
+    1  ▲                 ▲
+    x  1                 1
+
+    █ stranded ore   · waste   # solid rock   ▲ loading point   (a blank is a void)
+
+    """
+  with_tool(() => {
+    expect run_in_order(blocks, `"recent_buckets": 1, "hours": 1`, points)
+      == CommandResult { stdout: expected }
+  })
+}
+
+test "an empty `after` and a delay of 0 change nothing" with scenarios {
+  with_tool(() => {
+    write_file("plan", two_points.replace(`"x"`, `"after": [], "delay_seconds": 0, "x"`))
+    expect run_command("grid plan") == CommandResult { stdout: whole_report }
+  })
+}
+
+// There's time for two trips. If B didn't wait, each point would get one, and all the ore be drawn.
+test "a series follows the order under each rule" with scenarios {
+  points = """
+    \{"name": "A", "x": 1, "y": 1, "z": 1, "travel_seconds": 60},
+    \{"name": "B", "x": 2, "y": 1, "z": 1, "travel_seconds": 60, "after": ["A"]}
+    """
+  with_tool(() => {
+    report = run_in_order("60 60", `"recent_buckets": 1, "hours": 0.1`, points, "--runs 3").stdout
+    expect rows_of(report, "Recovery, overall") == [["50.0%", "50.0%"]]
   })
 }

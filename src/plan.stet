@@ -40,6 +40,11 @@ pub fn Plan.limits(self) -> Limits {
   Limits { cutoff: @cutoff, recent_buckets: @recent_buckets, bucket_blocks: @bucket_blocks }
 }
 
+// Whether any point has to wait before it opens.
+pub fn Plan.has_order(self) -> Bool {
+  @points.any(site => not site.after.is_empty() or site.delay_seconds > 0)
+}
+
 pub data BadPlan { message: Text }
 
 pub fn parse(text: Str, grid: Grid) -> Plan {

@@ -30,6 +30,8 @@ fn clock(seconds: Int) -> Text {
   "{seconds / 3600}:{(seconds / 60 % 60).zero_pad(2)}:{(seconds % 60).zero_pad(2)}"
 }
 
+fn clock_or_dash(second: Int?) -> Text { second.map(clock) else "-" }
+
 // Lines up rows that each have a label and then numbers.
 pub fn number_table(rows: [List<Text>]) -> Text {
   unicode.format_table(rows, List.filled_by(rows[0].size, i => if i == 0 { :left } else { :right }))
@@ -94,21 +96,28 @@ pub fn progress(outcomes: [Outcome]) -> Text {
 pub fn points(outcome: Outcome, plan: Plan) -> Text {
   var hauls = List.filled(plan.points.size, tally.Haul {})
   for i, draw in outcome.draws { hauls[draw.point].add(outcome.cave, outcome.cave.buckets[i]) }
-  var rows: List<List<Text>> = [
-    ["{title(outcome.rule)}, by point", "Buckets", "Ore", "Waste", "Grade", "Status"],
-  ]
+  shows_times = plan.has_order()
+  var figures: List<Text> = ["Buckets", "Ore", "Waste", "Grade"]
+  if shows_times { figures.append(["Opened", "Finished"]) }
+  var rows: List<List<Text>> = [["{title(outcome.rule)}, by point"] + figures + ["Status"]]
   for at, haul in hauls {
-    rows.push([
+    var cells: List<Text> = [
       plan.points[at].name,
       haul.buckets.with_commas(),
       haul.ore.with_commas(),
       haul.waste.with_commas(),
       percent(haul.grade()),
-      describe(outcome.points[at].status),
-    ])
+    ]
+    span = outcome.spans[at]
+    if shows_times {
+      cells.append([clock_or_dash(span.opened), clock_or_dash(span.finished)])
+    }
+
+    cells.push(describe(outcome.points[at].status))
+    rows.push(cells)
   }
 
-  unicode.format_table(rows, [:left, :right, :right, :right, :right, :left])
+  unicode.format_table(rows, [:left] + List.filled(figures.size, unicode.Align.right) + [:left])
 }
 
 expect percent(Ratio { part: 2, whole: 3 }) == "66.7%"
