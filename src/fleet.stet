@@ -26,6 +26,8 @@ pub type Fleet {
   // The bucket that a loader is about to scoop, or none once the work is over.
   pub readonly next: Draw?,
   tunnels: List<Tunnel>,
+  // Which tunnels have loaders in them, kept so that it needn't be worked out at every event.
+  occupied: List<Bool>,
 }
   claim @points.size == @plan.points.size and follow_plan(@points, @plan)
   claim heading_for_open(@tunnels, @points)
@@ -115,7 +117,14 @@ spec fn sent_to_richest(before: [Tunnel], after: [Tunnel], points: [Point]) -> B
   }
 }
 
-fn send_loaders(edit tunnels: [Tunnel], points: [Point], plan: Plan, rule: Rule, now: Int) {
+fn send_loaders(
+  edit tunnels: [Tunnel],
+  edit occupied: [Bool],
+  points: [Point],
+  plan: Plan,
+  rule: Rule,
+  now: Int,
+) {
   claim if heading_for_open(old tunnels, points) { heading_for_open(tunnels, points) }
   claim loaders_out(tunnels) <= max(loaders_out(old tunnels), plan.loaders)
   claim if points.any(point => point.is_open()) {
@@ -128,7 +137,6 @@ fn send_loaders(edit tunnels: [Tunnel], points: [Point], plan: Plan, rule: Rule,
 
   claim if rule is :richest { sent_to_richest(old tunnels, tunnels, points) }
 
-  var occupied = tunnels.map(tunnel => tunnel.has_loader())
   for _out in occupied.count(is_occupied => is_occupied)..plan.loaders {
     invariant occupied.size == tunnels.size and _out == loaders_out(tunnels)
     invariant every i, tunnel in tunnels { occupied[i] == tunnel.has_loader() }
@@ -173,7 +181,8 @@ pub fn Fleet.new(plan: Plan, rule: Rule) -> Fleet {
   spans = List.filled(points.size, Span {})
   var tunnels = List.filled(points.size, Tunnel.waiting)
   start_pauses(edit tunnels, spans, plan, order, now: 0)
-  var fleet = Fleet { plan, rule, order, points, spans, now: 0, next: none, tunnels }
+  occupied = List.filled(points.size, false)
+  var fleet = Fleet { plan, rule, order, points, spans, now: 0, next: none, tunnels, occupied }
   fleet.advance(from: 0)
   fleet
 }
@@ -204,7 +213,7 @@ fn Fleet.advance(edit self, from: Size) {
   proved require @next is none
   claim @plan == old @plan and @rule == old @rule and @points == old @points
   claim not @has_given_up()
-  claim before send_loaders(_, points, plan, rule, _) {
+  claim before send_loaders(_, _, points, plan, rule, _) {
     points == old @points and plan == old @plan and rule == old @rule
   }
 
@@ -213,6 +222,7 @@ fn Fleet.advance(edit self, from: Size) {
     for point in first..@tunnels.size {
       if @tunnels[point] == :returning(@now) {
         @tunnels[point] = :free
+        @occupied[point] = false
         if @points[point].is_closed() {
           @spans[point].finished = @now
           start_pauses(edit @tunnels, @spans, @plan, @order, @now)
@@ -224,7 +234,10 @@ fn Fleet.advance(edit self, from: Size) {
     }
 
     open_points(edit @tunnels, edit @points, edit @spans, @now)
-    if has_time_left(@plan, @now) { send_loaders(edit @tunnels, @points, @plan, @rule, @now) }
+    if has_time_left(@plan, @now) {
+      send_loaders(edit @tunnels, edit @occupied, @points, @plan, @rule, @now)
+    }
+
     @now = first_event(@tunnels) else return
     first = 0
   }
