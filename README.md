@@ -90,23 +90,54 @@ A JSON file, such as [example/plan.json](example/plan.json).
 
 | Field | Default | Meaning |
 |-|-|-|
-| `points` | required | Each has a `name`, the `x`, `y` and `z` of a cell of broken rock, and `travel_seconds`, one way from where the loaders tip. |
+| `points` | required | Each has a `name`, the `x`, `y` and `z` of a cell of broken rock, and `travel_seconds`, one way from where the loaders tip. It may have `after` and `delay_seconds` too, as below. |
 | `cutoff` | required | A point closes when its recent buckets average below this percentage of iron. It has to be above 0. |
 | `recent_buckets` | 5 | How many buckets count as recent, from 1 to 1,000. |
 | `bucket_blocks` | 4 | How many blocks fill a bucket, from 1 to 1,000. |
 | `spread` | 40 | The chance in percent, from 0 to 99, that a rising void steps sideways at a level. More gives wider funnels. |
 | `loaders` | 1 | How many loaders there are. A point's tunnel takes one at a time. |
 | `loading_seconds` | 60 | What a trip takes besides the driving. |
-| `hours` | none | No loader sets out after this long. Without it, a run lasts until every point has closed. |
+| `hours` | none | No loader sets out after this long. Without it, a run lasts until every point has opened and closed. |
+
+## Opening points in order
+A tunnel retreats ring by ring, with a pause for each blast, and a level waits for the one above.
+Two fields of a point say so.
+
+| Field | Default | Meaning |
+|-|-|-|
+| `after` | `[]` | The exact names of the points that it waits for, from anywhere in the plan. An unknown name is refused, and so are points that wait in a circle. |
+| `delay_seconds` | 0 | How long after the last of those is finished it opens, or after the start if it has none. |
+
+A point is **finished** when it has closed and the loader with its last bucket is back at the tip.
+Until it opens, neither rule considers it, and other points may draw its rock away. If it isn't due
+before the plan's hours are up, its status is `never opened`. When any point has to wait, the tables
+by point show when each one opened and was finished.
+
+The second example has two levels, each with two tunnels of seven rings. A blast takes two hours, and
+the lower level stays at least three rings behind the upper one.
+
+    tmp/oredraw example/retreat_cave.txt example/retreat_plan.json --section y=2 --section y=4
+
+```text
+Even, by point  Buckets  Ore  Waste  Grade    Opened  Finished  Status
+A1                   13   43      9  44.8%   0:00:00   0:55:15  closed: below cutoff
+A2                   13   39     13  42.4%   2:55:15   3:45:05  closed: below cutoff
+…
+```
+
+Under Even it takes 35 hours, with 28% dilution. With every point open from the start, it would take
+17 hours, with 22%.
 
 ## How it works
 Each block that's scooped leaves a void. A block falls into it from the level above, either from
 straight overhead or from one of that cell's four neighbors, and so the void rises. It stops if it's
 trapped under solid rock. If it reaches the top level, barren waste sinks in to fill it.
 
-- **Even** sends a free loader to an open point that has given the fewest buckets.
-- **Richest** tries each point once, and then sends a free loader to the free point whose recent
-  buckets have the highest average.
+- **Even** sends a free loader to an open point with the lowest count. Each bucket adds one to its
+  point's count, which starts at the lowest among the points already open, or at 0 if none is. So a
+  late point has no catching up to do.
+- **Richest** tries each point once it has opened, and otherwise sends a free loader to the free point
+  whose recent buckets have the highest average.
 
 Even keeps a loader waiting rather than let a point pull ahead, and **under a time limit this can
 decide the comparison.** With 5 loaders and 4 hours, the example recovers 33% under Even and 41%

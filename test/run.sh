@@ -1,5 +1,5 @@
 #!/bin/sh
-# Tries the built program, $PROGRAM, on the example. It runs in an empty folder.
+# Tries the built program, $PROGRAM, on the examples. It runs in an empty folder.
 set -e
 example="$(dirname "$0")/../example"
 
@@ -23,6 +23,17 @@ grep -q '^Recovery, range  *51.1% to 52.2%  *50.5% to 53.3%$' series
 sed 's/"loaders": 2/"loaders": 5, "hours": 4/' "$example/plan.json" > short_shift
 "$PROGRAM" "$example/cave.txt" short_shift > hurried
 grep -q '^Recovery  *33.2%  *40.7%$' hurried
+
+# README.md compares the second example with the same points, all open from the start.
+"$PROGRAM" "$example/retreat_cave.txt" "$example/retreat_plan.json" > in_order
+test "$(grep -c 'closed: below cutoff' in_order)" = 56
+grep -q '^Dilution  *28.4%  *28.1%$' in_order
+grep -q '^Time  *35:04:15  *36:49:20$' in_order
+
+sed 's/, "after".*7200//' "$example/retreat_plan.json" > no_order
+"$PROGRAM" "$example/retreat_cave.txt" no_order > at_once
+grep -q '^Dilution  *21.7%  *23.2%$' at_once
+grep -q '^Time  *17:21:55  *17:52:00$' at_once
 
 code=0
 "$PROGRAM" missing "$example/plan.json" 2> err || code=$?
