@@ -75,6 +75,7 @@ pub fn Cave.scoop(edit self, point: Position, capacity: Size, edit rng: Rng) -> 
   claim @buckets.size == old @buckets.size + 1 and (old @buckets).is_prefix_of(@buckets)
   claim @mouths == old @mouths + [point]
   claim result.size <= capacity
+  claim @buckets[@buckets.size - 1].all(id => id < @rocks.size)
   claim result == @buckets[@buckets.size - 1].map(id => @rocks[id])
 
   // A bucket starts with the block at its point, and is never short while there's one left there.

@@ -70,6 +70,16 @@ pub fn choose(rule: Rule, points: [Point], occupied: [Bool]) -> Int? {
 
 // The lowest count among the open points, or 0 if none is open.
 pub fn lowest_count(points: [Point]) -> Int {
+  claim every point in points {
+    if point.is_open() { result <= point.count() }
+  }
+
+  claim if points.any(point => point.is_open()) {
+    any point in points { point.is_open() and point.count() == result }
+  } else {
+    result == 0
+  }
+
   var lowest: Int? = none
   for point in points {
     if point.is_open() { lowest = min(lowest else point.count(), point.count()) }

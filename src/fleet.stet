@@ -1,11 +1,13 @@
 // The loaders at work. A loader leaves the tip, drives to its point, scoops as it arrives, finishes
-// loading and drives back. Its tunnel is its own for the whole trip. Points open in the plan's
-// order, each after its own pause.
+// loading and drives back. Its tunnel is its own for the whole trip. A point opens when those that
+// it waits for are finished, and its own pause is over.
 //
 // A fleet is only told the assay of each bucket. Keep the cave out of this module, so that nothing
 // here can look into the rock.
+part fleet_terms
+
 import ./dispatch { Rule }
-import ./order { Order }
+import ./order { Order, are_positions_in }
 import ./plan { Plan }
 import ./point { Point }
 import ./rock { Assay }
@@ -30,12 +32,20 @@ pub type Fleet {
   occupied: List<Bool>,
 }
   claim @points.size == @plan.points.size and follow_plan(@points, @plan)
+  claim @order.after.size == @points.size and are_positions_in(@order.after, @plan.points)
+  claim agree(@tunnels, @points, @spans) and marks_loaders(@occupied, @tunnels)
+  claim if @plan.hours is none { wait_with_reason(@tunnels, @spans, @order) }
   claim heading_for_open(@tunnels, @points)
   claim if @next is some(draw) { @tunnels.get(draw.point) == :outbound(draw.second) }
   // No more loaders are out than the plan has.
   claim loaders_out(@tunnels) <= @plan.loaders
   // Even drawing stays even, however the travel times differ.
-  claim if @rule is :even { are_even(@points) and heading_for_behind(@tunnels, @points) }
+  claim if @rule is :even {
+    have_even_counts(@points) and heading_for_behind(@tunnels, @points)
+  }
+  // If no point has to wait, that's so of the real buckets too.
+  claim if not @plan.has_order() { open_together(@tunnels, @points, @now) }
+  claim if @rule is :even and not @plan.has_order() { are_even(@points) }
 
 // Every point is judged by the plan's own numbers.
 pub spec fn follow_plan(points: [Point], plan: Plan) -> Bool {
@@ -55,9 +65,18 @@ pub spec fn are_even(points: [Point]) -> Bool {
   }
 }
 
-// Only a time limit can end the work while a point is open.
+// No open point's count is more than one ahead of another's, so none has any catching up to do.
+pub spec fn have_even_counts(points: [Point]) -> Bool {
+  every ahead in points {
+    every behind in points {
+      if ahead.status is :open and behind.status is :open { ahead.count() <= behind.count() + 1 }
+    }
+  }
+}
+
+// Only a time limit can end the work before every point has opened and closed.
 pub spec fn Fleet.has_given_up(self) -> Bool {
-  @next is none and @plan.hours is none and any point in @points { point.status is :open }
+  @next is none and @plan.hours is none and any point in @points { not point.is_closed() }
 }
 
 // What's happening in a point's tunnel, and the second at which it ends. Before its point opens,
@@ -125,6 +144,19 @@ fn send_loaders(
   rule: Rule,
   now: Int,
 ) {
+  proved require marks_loaders(occupied, tunnels) and tunnels.size == points.size
+  claim marks_loaders(occupied, tunnels)
+
+  // All that changes is that loaders set out for open points that had none.
+  claim every at, tunnel in tunnels {
+    tunnel == (old tunnels)[at]
+      or (points[at].is_open()
+        and not (old tunnels)[at].has_loader()
+        and tunnel is :outbound(second)
+        and plan.points.get(at) is some(site)
+        and second == now + site.travel_seconds)
+  }
+
   claim if heading_for_open(old tunnels, points) { heading_for_open(tunnels, points) }
   claim loaders_out(tunnels) <= max(loaders_out(old tunnels), plan.loaders)
   claim if points.any(point => point.is_open()) {
@@ -138,8 +170,7 @@ fn send_loaders(
   claim if rule is :richest { sent_to_richest(old tunnels, tunnels, points) }
 
   for _out in occupied.count(is_occupied => is_occupied)..plan.loaders {
-    invariant occupied.size == tunnels.size and _out == loaders_out(tunnels)
-    invariant every i, tunnel in tunnels { occupied[i] == tunnel.has_loader() }
+    invariant marks_loaders(occupied, tunnels) and _out == loaders_out(tunnels)
     invariant if rule is :richest { sent_to_richest(old tunnels, tunnels, points) }
 
     at = dispatch.choose(rule, points, occupied) else return
@@ -151,6 +182,18 @@ fn send_loaders(
 // Starts the pause of each point that has no others left to wait for. One that wouldn't open in
 // time goes on waiting, so that its pause can't make the run any longer.
 fn start_pauses(edit tunnels: [Tunnel], spans: [Span], plan: Plan, order: Order, now: Int) {
+  proved require order.after.size == tunnels.size and plan.points.size == tunnels.size
+  claim loaders_out(tunnels) == loaders_out(old tunnels)
+  claim if plan.hours is none { wait_with_reason(tunnels, spans, order) }
+  claim every at, tunnel in old tunnels {
+    due = now + plan.points[at].delay_seconds
+    if tunnel is :waiting and are_finished(order.after[at], spans) and is_in_time(plan, due) {
+      tunnels[at] is :pausing(second) and second == due
+    } else {
+      tunnels[at] == tunnel
+    }
+  }
+
   for at in 0..tunnels.size {
     if tunnels[at] is :waiting and order.after[at].all(other => spans[other].finished is not none) {
       due = now + plan.points[at].delay_seconds
@@ -161,6 +204,32 @@ fn start_pauses(edit tunnels: [Tunnel], spans: [Span], plan: Plan, order: Order,
 
 // Opens each point whose pause is over.
 fn open_points(edit tunnels: [Tunnel], edit points: [Point], edit spans: [Span], now: Int) {
+  proved require agree(tunnels, points, spans)
+  claim agree(tunnels, points, spans) and same_records(old points, points)
+  claim loaders_out(tunnels) == loaders_out(old tunnels)
+  claim every at, tunnel in old tunnels {
+    if tunnel == :pausing(now) {
+      tunnels[at] is :free
+        and spans[at].opened == now
+        and points[at].is_open()
+        and points[at].count() == dispatch.lowest_count(old points)
+    } else {
+      tunnels[at] == tunnel and spans[at] == (old spans)[at] and points[at] == (old points)[at]
+    }
+  }
+
+  claim if have_even_counts(old points) { have_even_counts(points) }
+  claim if heading_for_behind(old tunnels, old points)
+      and heading_for_open(old tunnels, old points) {
+    heading_for_behind(tunnels, points)
+  }
+
+  claim if open_together(old tunnels, old points, now) {
+    every point in points { point.status is not :unopened and point.first_count == 0 }
+  }
+
+  claim if open_together(old tunnels, old points, now) and are_even(old points) { are_even(points) }
+
   if not tunnels.has(:pausing(now)) { return }
   count = dispatch.lowest_count(points)
   for at in 0..tunnels.size {
@@ -211,10 +280,10 @@ pub fn Fleet.record(edit self, bucket: Assay) {
 // before `from` have already had their turn at the present time.
 fn Fleet.advance(edit self, from: Size) {
   proved require @next is none
-  claim @plan == old @plan and @rule == old @rule and @points == old @points
+  claim @plan == old @plan and @rule == old @rule and same_records(old @points, @points)
   claim not @has_given_up()
   claim before send_loaders(_, _, points, plan, rule, _) {
-    points == old @points and plan == old @plan and rule == old @rule
+    same_records(old @points, points) and plan == old @plan and rule == old @rule
   }
 
   var first = from
@@ -238,7 +307,18 @@ fn Fleet.advance(edit self, from: Size) {
       send_loaders(edit @tunnels, edit @occupied, @points, @plan, @rule, @now)
     }
 
-    @now = first_event(@tunnels) else return
+    @now = first_event(@tunnels) else {
+      prove if @plan.hours is none {
+        every at in 0..@spans.size { @spans[at].finished is not none }
+      } by {
+        prove every at in 0..@spans.size { @spans[at].finished is not none } by {
+          none_left_waiting(@tunnels, @spans, @order, at)
+        }
+      }
+
+      return
+    }
+
     first = 0
   }
 }

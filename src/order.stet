@@ -12,7 +12,20 @@ pub data Order { after: List<List<Int>>, ranks: List<Size> }
 // In a circle, each point waits for the next, and the last for the first.
 pub type BadOrder = unknown(point: Size, name: Text) | circle(List<u32>)
 
+// Each name in a site's `after` has become the position of a site with that name.
+pub spec fn are_positions_in(after: [List<Int>], sites: [Site]) -> Bool {
+  after.size <= sites.size and every at, earlier in after {
+    earlier.size == sites[at].after.size and every i, other in earlier {
+      0 <= other < sites.size and sites[other].name == sites[at].after[i]
+    }
+  }
+}
+
 pub fn Order.new(sites: [Site]) -> Order {
+  claim if succeeds {
+    result.after.size == sites.size and are_positions_in(result.after, sites)
+  }
+
   after = look_up_names(sites)
   sorted = Graph.of_lists(after).reverse_toposort() catch e { fail BadOrder.circle(e.nodes) }
   var ranks = List.filled(sites.size, Size(0))
@@ -21,11 +34,23 @@ pub fn Order.new(sites: [Site]) -> Order {
 }
 
 fn look_up_names(sites: [Site]) -> List<List<Int>> {
+  claim if succeeds {
+    result.size == sites.size and are_positions_in(result, sites)
+  }
+
   var positions = Map<Text, Int>()
-  for at, site in sites { positions[site.name] = at }
+  for at, site in sites {
+    invariant every name, other in positions {
+      0 <= other < sites.size and sites[other].name == name
+    }
+
+    positions[site.name] = at
+  }
 
   var after = List<List<Int>>()
   for at, site in sites {
+    invariant after.size == at and are_positions_in(after, sites)
+
     after.push(site.after.map(name => positions.get(name) else fail BadOrder.unknown(at, name)))
   }
 

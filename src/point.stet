@@ -62,10 +62,18 @@ pub fn Point.new(limits: Limits) -> Point {
 
 pub fn Point.is_open(self) -> Bool { @status is :open }
 
-pub fn Point.is_closed(self) -> Bool { @status is :below_cutoff | :dry }
+pub fn Point.is_closed(self) -> Bool {
+  claim result == (@status is not :unopened | :open)
+
+  @status is :below_cutoff | :dry
+}
 
 // What Even goes by, in place of the real buckets, so that a late point has no catching up to do.
-pub fn Point.count(self) -> Int { @first_count + @buckets.size }
+pub fn Point.count(self) -> Int {
+  claim result - @buckets.size == @first_count
+
+  @first_count + @buckets.size
+}
 
 pub fn Point.open(edit self, count: Int) {
   proved require @status is :unopened

@@ -3,7 +3,7 @@
 import random
 import ./cave { BlockId, Cave, Cell }
 import ./dispatch { Rule }
-import ./fleet { Draw, Fleet, Span, are_even, follow_plan }
+import ./fleet { Draw, Fleet, Span, are_even, follow_plan, have_even_counts }
 import ./grid { Grid, Position }
 import ./plan { Plan }
 import ./point { Point }
@@ -85,7 +85,7 @@ spec fn follow_from_assays(draws: [Draw], assays: [Assay], plan: Plan, rule: Rul
   }
 }
 
-// Runs until every point has closed, or the plan's hours are up.
+// Runs until every point has opened and closed, or the plan's hours are up.
 pub fn run(grid: Grid, plan: Plan, rule: Rule, seed: i128) -> Outcome uses nothing {
   // The solid rock at the end is just where the planner's grid has it.
   claim result.cave.shape == grid.shape and has_solids_of(result.cave.cells, grid)
@@ -111,9 +111,10 @@ pub fn run(grid: Grid, plan: Plan, rule: Rule, seed: i128) -> Outcome uses nothi
   claim result.rule == rule and result.cave.spread == plan.spread
   claim result.points.size == plan.points.size and follow_plan(result.points, plan)
   claim before Cave.scoop(_, _, capacity, _) { capacity == plan.bucket_blocks }
-  claim if rule is :even { are_even(result.points) }
+  claim if rule is :even { have_even_counts(result.points) }
+  claim if rule is :even and not plan.has_order() { are_even(result.points) }
   claim if plan.hours is none {
-    every point in result.points { point.status is not :open }
+    every point in result.points { point.is_closed() }
   }
 
   var cave = Cave.new(grid, plan.spread), fleet = Fleet.new(plan, rule), draws = List<Draw>()
