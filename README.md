@@ -173,13 +173,14 @@ files' text has been parsed, and end before the report is worked out.
   and for no other reason. It stays closed, no loader is sent to it, and it records no more buckets.
 - Both rules pick only an open point with a free tunnel, and only keep a loader waiting if the rule
   allows no such point. Ties go to the first in the plan.
-- Even never picks a point while another open one has given fewer buckets. So at no time is a point
-  more than one bucket ahead of an open one.
+- A point's count starts at the lowest among the open points, or at 0. Even never picks a point while
+  another open one has a lower count, so open points' counts are never more than one apart. If no
+  point has to wait, none is ever more than one real bucket ahead of an open one.
 - Richest picks an untried point if one is free, and otherwise the free one with the highest recent
   average.
 - No more loaders are out than the plan has. Their timing is only tested, against a model: that a
-  free one sets out at once, when it arrives and gets back, and the time limit. So is that it goes
-  to the point that the rule picked, when several tie.
+  free one sets out at once, when it arrives and gets back, what comes first within a second, and the
+  time limit. So is that it goes to the point that the rule picked, when several tie.
 
 **A whole run** ([src/simulation.stet](src/simulation.stet))
 - The solid rock at the end is just where the planner's grid has it, and the cave and its buckets
@@ -188,9 +189,15 @@ files' text has been parsed, and end before the report is worked out.
   and nothing else. That no two points share a cell is checked as the plan is read.
 - Dispatch never looks into the rock. Where and when each bucket is scooped, and when the run ends,
   follow from the plan, the rule, and the size and iron of the earlier buckets, with no grid or seed.
-- Without a time limit, a run doesn't end while a point is open. That it does end is only tested.
+- No loader sets out for a point until each point in its `after` has closed and has its last loader
+  back, and its delay has passed since then, or since the start. That it opens no later than that is
+  only tested. That no two points share a name is checked as the plan is read.
+- Without a time limit, a run doesn't end until every point has opened and closed. That it does end
+  is only tested.
 
-Checked on every run: the ore recovered and the ore stranded add up to all the ore.
+Checked on every run: no points wait in a circle, and the ore recovered and the ore stranded add up
+to all the ore.
 
-Also only tested: reading the files, that both rules are given the same grid, plan and luck, that a
-seed repeats, and the report's other figures and its pictures.
+Also only tested: reading the files, which plans are refused and what a refusal names, that both
+rules are given the same grid, plan and luck, that a seed repeats, and the report's other figures,
+such as the idle share, and its pictures.

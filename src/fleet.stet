@@ -34,9 +34,13 @@ pub type Fleet {
   claim @points.size == @plan.points.size and follow_plan(@points, @plan)
   claim @order.after.size == @points.size and are_positions_in(@order.after, @plan.points)
   claim agree(@tunnels, @points, @spans) and marks_loaders(@occupied, @tunnels)
+  claim is_present(@now, @tunnels, @spans)
+  claim keep_order(@tunnels, @spans, @plan, @order)
   claim if @plan.hours is none { wait_with_reason(@tunnels, @spans, @order) }
   claim heading_for_open(@tunnels, @points)
-  claim if @next is some(draw) { @tunnels.get(draw.point) == :outbound(draw.second) }
+  claim if @next is some(draw) {
+    @tunnels.get(draw.point) == :outbound(draw.second) and draw.second == @now
+  }
   // No more loaders are out than the plan has.
   claim loaders_out(@tunnels) <= @plan.loaders
   // Even drawing stays even, however the travel times differ.
@@ -95,6 +99,12 @@ fn Tunnel.next_event(self) -> Int? {
 fn first_event(tunnels: [Tunnel]) -> Int? {
   claim if result is none {
     every tunnel in tunnels { tunnel is :waiting | :free }
+  }
+
+  claim if result is some(soonest) {
+    (any tunnel in tunnels { tunnel.next_event() == soonest }) and every tunnel in tunnels {
+      if tunnel.next_event() is some(second) { soonest <= second }
+    }
   }
 
   var first: Int? = none
@@ -266,6 +276,10 @@ pub fn Fleet.record(edit self, bucket: Assay) {
     @points[at].buckets == if is_here { point.buckets + [bucket] } else { point.buckets }
   }
 
+  claim every trip: Draw {
+    if old @next == trip or (old self).accounts_for(trip) { @accounts_for(trip) }
+  }
+
   draw = @next else panic("only a loader that has arrived can scoop")
   @points[draw.point].record(bucket)
   back = @now + @plan.loading_seconds + @plan.points[draw.point].travel_seconds
@@ -282,6 +296,10 @@ fn Fleet.advance(edit self, from: Size) {
   proved require @next is none
   claim @plan == old @plan and @rule == old @rule and same_records(old @points, @points)
   claim not @has_given_up()
+  claim every trip: Draw {
+    if (old self).accounts_for(trip) { @accounts_for(trip) }
+  }
+
   claim before send_loaders(_, _, points, plan, rule, _) {
     same_records(old @points, points) and plan == old @plan and rule == old @rule
   }

@@ -39,6 +39,80 @@ spec fn are_finished(earlier: [Int], spans: [Span]) -> Bool {
   }
 }
 
+// Nothing that's still to come is before `now`, and nothing that has happened is after it.
+spec fn is_present(now: Int, tunnels: [Tunnel], spans: [Span]) -> Bool {
+  now >= 0
+    and (every tunnel in tunnels {
+      if tunnel.next_event() is some(second) { now <= second }
+    })
+    and (every span in spans {
+      if span.opened is some(second) { second <= now }
+    })
+    and (every span in spans {
+      if span.finished is some(second) { second <= now }
+    })
+}
+
+// The run had started by this second, and all these points were finished.
+spec fn were_finished_by(second: Int, earlier: [Int], spans: [Span]) -> Bool {
+  second >= 0 and every other in earlier {
+    0 <= other < spans.size and spans[other].finished is some(finished) and finished <= second
+  }
+}
+
+// No point has opened too soon or is due to, and no loader set out before its point opened.
+spec fn keep_order(tunnels: [Tunnel], spans: [Span], plan: Plan, order: Order) -> Bool {
+  tunnels.size == spans.size
+    and order.after.size == spans.size
+    and plan.points.size == spans.size
+    and every at, site in plan.points {
+      if spans[at].opened is some(opened) {
+        were_finished_by(opened - site.delay_seconds, order.after[at], spans)
+          and if tunnels[at] is :outbound(second) { opened <= second - site.travel_seconds }
+      } else if tunnels[at] is :pausing(due) {
+        were_finished_by(due - site.delay_seconds, order.after[at], spans)
+      }
+    }
+}
+
+// Each point that has opened did so at least its delay after the start, and after every point that
+// it names was finished.
+pub spec fn open_in_order(spans: [Span], plan: Plan) -> Bool {
+  spans.size == plan.points.size and every at, site in plan.points {
+    if spans[at].opened is some(opened) {
+      opened >= site.delay_seconds and every name in site.after {
+        was_finished_by(opened - site.delay_seconds, name, spans, plan)
+      }
+    }
+  }
+}
+
+spec fn was_finished_by(second: Int, name: Str, spans: [Span], plan: Plan) -> Bool {
+  spans.size == plan.points.size and any at, site in plan.points {
+    site.name == name and spans[at].finished is some(finished) and finished <= second
+  }
+}
+
+// The loader for this draw set out once its point had opened, and is back before it's finished.
+pub spec fn is_within_span(draw: Draw, spans: [Span], plan: Plan) -> Bool {
+  site = plan.points.get(draw.point) else return false
+  span = spans.get(draw.point) else return false
+  span.opened is some(opened)
+    and opened <= draw.second - site.travel_seconds
+    and if span.finished is some(finished) {
+      draw.second + plan.loading_seconds + site.travel_seconds <= finished
+    }
+}
+
+// The draw is within its point's span, and will stay so, since its loader holds the tunnel until
+// it's back.
+pub spec fn Fleet.accounts_for(self, draw: Draw) -> Bool {
+  site = @plan.points.get(draw.point) else return false
+  free_at = if @tunnels.get(draw.point) is some(:returning(second)) { second } else { @now }
+  is_within_span(draw, @spans, @plan)
+    and draw.second + @plan.loading_seconds + site.travel_seconds <= free_at
+}
+
 // A point that's waiting still has another to wait for.
 spec fn wait_with_reason(tunnels: [Tunnel], spans: [Span], order: Order) -> Bool {
   tunnels.size <= order.after.size and every at, tunnel in tunnels {
@@ -59,3 +133,6 @@ proof fn none_left_waiting(tunnels: [Tunnel], spans: [Span], order: Order, at: I
     none_left_waiting(tunnels, spans, order, other)
   }
 }
+
+// The fleet goes by positions, and so it keeps to the plan's names.
+pub proof fn keeps_to_names(fleet: Fleet) { claim open_in_order(fleet.spans, fleet.plan) }

@@ -3,7 +3,10 @@
 import random
 import ./cave { BlockId, Cave, Cell }
 import ./dispatch { Rule }
-import ./fleet { Draw, Fleet, Span, are_even, follow_plan, have_even_counts }
+import ./fleet {
+  Draw, Fleet, Span, are_even, follow_plan, have_even_counts, is_within_span, keeps_to_names,
+  open_in_order,
+}
 import ./grid { Grid, Position }
 import ./plan { Plan }
 import ./point { Point }
@@ -107,6 +110,14 @@ pub fn run(grid: Grid, plan: Plan, rule: Rule, seed: i128) -> Outcome uses nothi
     and blind.now == result.seconds
     and blind.points == result.points
 
+  // No loader sets out for a point until all of its `after` points are finished and its delay has
+  // passed. A point isn't finished until it has closed and all its loaders are back.
+  claim open_in_order(result.spans, plan)
+  claim every draw in result.draws { is_within_span(draw, result.spans, plan) }
+  claim every at, span in result.spans {
+    if span.finished is not none { result.points[at].is_closed() }
+  }
+
   // It goes by the plan and the rule that it was given.
   claim result.rule == rule and result.cave.spread == plan.spread
   claim result.points.size == plan.points.size and follow_plan(result.points, plan)
@@ -129,6 +140,7 @@ pub fn run(grid: Grid, plan: Plan, rule: Rule, seed: i128) -> Outcome uses nothi
     invariant are_at_their_sites(draws, cave.mouths, plan) and assays.size == draws.size
     invariant are_assays_of(assays, cave.buckets, cave.rocks)
     invariant are_records_of(fleet.points, draws, assays)
+    invariant every earlier in draws { fleet.accounts_for(earlier) }
     invariant replay(plan, rule, assays) == fleet
     invariant follow_from_assays(draws, assays, plan, rule)
 
@@ -146,6 +158,7 @@ pub fn run(grid: Grid, plan: Plan, rule: Rule, seed: i128) -> Outcome uses nothi
     spec assays = assays + [assay]
   }
 
+  proof keeps_to_names(fleet)
   Outcome {
     rule,
     cave,
