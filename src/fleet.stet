@@ -312,6 +312,9 @@ fn Fleet.advance(edit self, from: Size) {
         @occupied[point] = false
         if @points[point].is_closed() {
           @spans[point].finished = @now
+
+          // Finishing one point doesn't make any other one early.
+          prove keep_order(@tunnels, @spans, @plan, @order)
           start_pauses(edit @tunnels, @spans, @plan, @order, @now)
         }
       } else if @tunnels[point] == :outbound(@now) {
@@ -321,6 +324,15 @@ fn Fleet.advance(edit self, from: Size) {
     }
 
     open_points(edit @tunnels, edit @points, edit @spans, @now)
+
+    // Only points that were due have opened.
+    prove keep_order(@tunnels, @spans, @plan, @order)
+
+    // They had given no buckets, so no earlier trip is affected.
+    prove every trip: Draw {
+      if (old self).accounts_for(trip) { @accounts_for(trip) }
+    }
+
     if has_time_left(@plan, @now) {
       send_loaders(edit @tunnels, edit @occupied, @points, @plan, @rule, @now)
     }

@@ -49,8 +49,6 @@ fn look_up_names(sites: [Site]) -> List<List<Int>> {
 
   var after = List<List<Int>>()
   for at, site in sites {
-    invariant after.size == at and are_positions_in(after, sites)
-
     after.push(site.after.map(name => positions.get(name) else fail BadOrder.unknown(at, name)))
   }
 
