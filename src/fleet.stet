@@ -133,7 +133,9 @@ spec fn heading_for_behind(tunnels: [Tunnel], points: [Point]) -> Bool {
   }
 }
 
-spec fn loaders_out(tunnels: [Tunnel]) -> Int { tunnels.count(tunnel => tunnel.has_loader()) }
+spec fn loaders_out(tunnels: [Tunnel]) -> Int {
+  tunnels.count(tunnel => tunnel is :outbound(_) | :returning(_))
+}
 
 // No loader has been sent past a free, open point that outranks its own.
 spec fn sent_to_richest(before: [Tunnel], after: [Tunnel], points: [Point]) -> Bool {
