@@ -1,7 +1,10 @@
 # Notes
 
 ## Open questions about the spec
-None.
+- **Should `min_buckets` keep a point open below the cutoff?** The ticket for minimums says that loaders
+  keep coming until a point has given its minimum, and doesn't mention the cutoff. SPEC.md and rule 3
+  say that a point closes for good when its recent buckets average below it. Until the owner says
+  otherwise, the cutoff wins: the point closes, and its status reads `closed: below cutoff, 2 short`.
 
 ## Rules that must always hold
 1. Every block is either in the grid or in exactly one bucket.
@@ -17,6 +20,8 @@ None.
 9. No loader sets out for a point until all of its `after` points are finished and its delay has
    passed. A point is finished when it has closed and the loader with its last bucket is back.
 10. Without a time limit, a run doesn't end until every point has opened and closed.
+11. Richest never picks by grade while an open point with a free tunnel is under its minimum.
+12. Every point either gives its minimum, or its status says how far short it fell.
 
 ## Other rules
 - The waste above never runs out. Barren waste sinks in wherever a void reaches the top level, so a
@@ -24,9 +29,12 @@ None.
 - Blocks count by volume: ore is no heavier than waste in recovery, dilution or a grade.
 - A point is judged against the cutoff only once it has given a full set of recent buckets.
 - An average that's exactly the cutoff keeps a point open.
-- A point that can't fill a bucket closes as dry. That last bucket is counted, even if it's empty.
+- A point that can't fill a bucket closes as dry. That last bucket is counted, even if it's empty,
+  both in the report and toward the point's minimum.
 - Even keeps a loader waiting rather than let a point pull ahead. That happens when all the open
   points with the lowest count have loaders in their tunnels.
+- Richest fills minimums in the plan's order, however far short each point is. So under a time limit,
+  an early point's minimum can leave a later point untried.
 - A point's count starts at the lowest among the points that are open as it opens, or at 0. A point
   that has closed isn't among them, even if its last loader is still on the way back.
 - Within one second, loaders on their way arrive or get back, then points open, and then free loaders
