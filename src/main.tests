@@ -713,3 +713,12 @@ test "a series follows the order under each rule" with scenarios {
     expect rows_of(report, "Recovery, overall") == [["50.0%", "50.0%"]]
   })
 }
+
+test "a negative minimum is refused" with scenarios {
+  points = `{"name": "A", "x": 1, "y": 1, "z": 1, "travel_seconds": 30, "min_buckets": -1}`
+  with_tool(() => {
+    refused = run_in_order("w\n\n60\n", `"recent_buckets": 1`, points)
+    expect refused.exit_code == 2 and refused.stdout == ""
+    expect refused.stderr.contains("min_buckets")
+  })
+}

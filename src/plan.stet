@@ -21,6 +21,7 @@ pub data Site is Json {
   travel_seconds: u32,
   after: List<Text> = [],
   delay_seconds: u32 = 0,
+  min_buckets: u32 = 0,
 }
 
 pub fn Site.position(self) -> Position { Position { x: @x, y: @y, z: @z } }

@@ -78,6 +78,17 @@ test "a point waits for nothing by default, and a delay has the range of a trave
   expect problem(cutoff, [site_with(", \"{name}\": {value}")]).contains(name)
 }
 
+test "a minimum is 0 by default, and has the range of a travel time" {
+  (field, minimum) =
+    each(("", 0), (`, "min_buckets": 0`, 0), (`, "min_buckets": 4294967295`, 4_294_967_295))
+  expect read(`"cutoff": 30`, [site_with(field)]).points[0].min_buckets == minimum
+}
+
+test "any other minimum is refused by name" {
+  value = each("-1", "4294967296", "1e30", "0.5", `"2"`, "null", "true", "[2]")
+  expect problem(`"cutoff": 30`, [site_with(", \"min_buckets\": {value}")]).contains("min_buckets")
+}
+
 const names: List<Text> = ["A", "B", "C", "D", "E"]
 
 // What's wrong with a plan whose points, from A on, have these `after` lists.
