@@ -258,7 +258,7 @@ pub fn Fleet.new(plan: Plan, rule: Rule) -> Fleet {
   claim every point in result.points { point.buckets.is_empty() }
 
   order = Order(plan.points) catch _ { panic("the order was checked as the plan was read") }
-  points = plan.points.map(_ => Point.new(plan.limits()))
+  points = plan.points.map(site => Point.new(plan.limits(site)))
   spans = List.filled(points.size, Span {})
   var tunnels = List.filled(points.size, Tunnel.waiting)
   start_pauses(edit tunnels, spans, plan, order, now: 0)

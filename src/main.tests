@@ -722,3 +722,74 @@ test "a negative minimum is refused" with scenarios {
     expect refused.stderr.contains("min_buckets")
   })
 }
+
+test "minimums of 0 and 1 that are met leave no mark on the report" with scenarios {
+  blocks = "w w w\n\n40 w35 50\n\n40 60 50\n"
+  points = """
+    \{"name": "A", "x": 1, "y": 1, "z": 1, "travel_seconds": 30, "min_buckets": 0},
+    \{"name": "B", "x": 2, "y": 1, "z": 1, "travel_seconds": 30},
+    \{"name": "C", "x": 3, "y": 1, "z": 1, "travel_seconds": 30, "min_buckets": 1}
+    """
+  expected = """
+    Cave: 3 x 1 x 3 cells, with 5 blocks of ore
+    Plan: 3 points, 1 loader, cutoff 30.00% over 1 bucket, seed 1
+
+    Totals                   Even  Richest
+    Recovery               100.0%   100.0%
+    Dilution                44.4%    44.4%
+    Grade drawn             30.6%    30.6%
+    Ore blocks recovered        5        5
+    Ore blocks stranded         0        0
+    Waste blocks drawn          4        4
+    Buckets                     9        9
+    Time                  0:18:00  0:18:00
+    Loaders idle             0.0%     0.0%
+
+    So far   Even: recovery  dilution  Richest: recovery  dilution
+    0:04:30           60.0%      0.0%              60.0%      0.0%
+    0:09:00           80.0%     20.0%              80.0%     20.0%
+    0:13:30          100.0%     28.6%             100.0%     28.6%
+    0:18:00          100.0%     44.4%             100.0%     44.4%
+
+    Even, by point  Buckets  Ore  Waste  Grade  Status
+    A                     3    2      1  26.7%  closed: below cutoff
+    B                     3    1      2  31.7%  closed: below cutoff
+    C                     3    2      1  33.3%  closed: below cutoff
+
+    Richest, by point  Buckets  Ore  Waste  Grade  Status
+    A                        3    2      1  26.7%  closed: below cutoff
+    B                        3    1      2  31.7%  closed: below cutoff
+    C                        3    2      1  33.3%  closed: below cutoff
+
+    Cross section at y=1
+    z  Even: 0 stranded  Richest: 0 stranded
+    3  ···               ···
+    2  ···               ···
+    1  ▲▲▲               ▲▲▲
+    x  1                 1
+
+    █ stranded ore   · waste   # solid rock   ▲ loading point   (a blank is a void)
+
+    """
+  with_tool(() => {
+    expect run_in_order(blocks, `"recent_buckets": 1`, points) == CommandResult { stdout: expected }
+  })
+}
+
+// A closes on its second bucket, and B's third is empty.
+test "a point under its minimum still closes, and says how far short it fell" with scenarios {
+  (minimum, poor, dry) = each(
+    (2, "", ""),
+    (3, ", 1 short", ""),
+    (4, ", 2 short", ", 1 short"),
+    (4_294_967_295, ", 4,294,967,293 short", ", 4,294,967,292 short"),
+  )
+  with_tool(() => {
+    write_file("plan", two_points.replace(`"x"`, "\"min_buckets\": {minimum}, \"x\""))
+    report = run_command("grid plan").stdout
+    for rule in 0..2 {
+      expect rows_of(report, "A ")[rule].join(" ") == "2 1 1 25.0% closed: below cutoff{poor}"
+      expect rows_of(report, "B ")[rule].join(" ") == "3 2 0 60.0% closed: ran dry{dry}"
+    }
+  })
+}

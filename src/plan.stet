@@ -37,8 +37,13 @@ pub data Plan is Json {
   hours: TimeLimit? = none,
 }
 
-pub fn Plan.limits(self) -> Limits {
-  Limits { cutoff: @cutoff, recent_buckets: @recent_buckets, bucket_blocks: @bucket_blocks }
+pub fn Plan.limits(self, site: Site) -> Limits {
+  Limits {
+    cutoff: @cutoff,
+    recent_buckets: @recent_buckets,
+    bucket_blocks: @bucket_blocks,
+    min_buckets: site.min_buckets,
+  }
 }
 
 // Whether any point has to wait before it opens.

@@ -6,7 +6,12 @@ import ./rock { Assay, Grade }
 pub type Cutoff = Grade where it > 0, "must be above 0, or no point would ever close"
 pub type Count = Int where 1 <= it <= 1000
 
-pub data Limits { cutoff: Cutoff, recent_buckets: Count, bucket_blocks: Count }
+pub data Limits {
+  cutoff: Cutoff,
+  recent_buckets: Count,
+  bucket_blocks: Count,
+  min_buckets: u32 = 0,
+}
 
 pub type Status = unopened | open | below_cutoff | dry
 
@@ -73,6 +78,17 @@ pub fn Point.count(self) -> Int {
   claim result - @buckets.size == @first_count
 
   @first_count + @buckets.size
+}
+
+// How many more real buckets it needs to reach its minimum. It can close with some still to give.
+pub fn Point.shortfall(self) -> Int {
+  claim if @buckets.size < @limits.min_buckets {
+    @buckets.size + result == @limits.min_buckets
+  } else {
+    result == 0
+  }
+
+  max(@limits.min_buckets - @buckets.size, 0)
 }
 
 pub fn Point.open(edit self, count: Int) {

@@ -42,3 +42,13 @@ test "a late point's count goes on from where it started, but the cutoff goes by
   point.record(Assay { blocks: 1, iron: 0 })
   expect point.status is :below_cutoff
 }
+
+test "a shortfall goes by real buckets, whatever the count, and stops at 0" {
+  var point = Point.new(Limits { cutoff: 30, recent_buckets: 1, bucket_blocks: 1, min_buckets: 2 })
+  expect point.shortfall() == 2
+  point.open(count: 7)
+  for shortfall in [2, 1, 0, 0] {
+    expect point.is_open() and point.shortfall() == shortfall
+    point.record(Assay { blocks: 1, iron: 6000 })
+  }
+}

@@ -2,7 +2,7 @@
 import unicode
 import ./dispatch { Rule }
 import ./plan { Plan }
-import ./point { Status }
+import ./point { Point, Status }
 import ./simulation { Outcome }
 import ./tally { Ratio, Tally, haul_where }
 
@@ -16,6 +16,12 @@ table describe(status: Status) -> Str {
   :open         => "still open"
   :below_cutoff => "closed: below cutoff"
   :dry          => "closed: ran dry"
+}
+
+fn status_cell(point: Point) -> Text {
+  status = describe(point.status)
+  shortfall = point.shortfall()
+  if shortfall > 0 { "{status}, {shortfall.with_commas()} short" } else { status }
 }
 
 type Tenths = Decimal(1)
@@ -113,7 +119,7 @@ pub fn points(outcome: Outcome, plan: Plan) -> Text {
       cells.append([clock_or_dash(span.opened), clock_or_dash(span.finished)])
     }
 
-    cells.push(describe(outcome.points[at].status))
+    cells.push(status_cell(outcome.points[at]))
     rows.push(cells)
   }
 
