@@ -12,10 +12,13 @@ pub spec fn is_furthest_behind(point: Point, points: [Point]) -> Bool {
   }
 }
 
-// Whether Richest prefers a to b. An untried point comes first, and then the higher recent average.
+// Whether Richest owes this point a visit whatever its grade: it's untried or under its minimum.
+spec fn is_owed(point: Point) -> Bool { point.buckets.size < max(point.limits.min_buckets, 1) }
+
+// Whether Richest prefers a to b. An owed point comes first, and then the higher recent average.
 pub spec fn outranks(a: Point, b: Point) -> Bool {
-  not b.buckets.is_empty()
-    and (a.buckets.is_empty() or a.recent.iron * b.recent.blocks > b.recent.iron * a.recent.blocks)
+  not is_owed(b)
+    and (is_owed(a) or a.recent.iron * b.recent.blocks > b.recent.iron * a.recent.blocks)
 }
 
 spec fn is_candidate(rule: Rule, points: [Point], occupied: [Bool], at: Int) -> Bool {
@@ -113,15 +116,16 @@ fn richest(points: [Point], occupied: [Bool]) -> Int? {
     invariant if best is some(leader) {
       leader < at
         and is_candidate(:richest, points, occupied, leader)
-        and not points[leader].buckets.is_empty()
+        and not is_owed(points[leader])
     }
 
     invariant leads(:richest, points, occupied, best, at)
 
     if not point.is_open() or occupied[at] { continue }
 
-    // Nothing is known of a point until it has been tried, and it might be the richest.
-    if point.buckets.is_empty() { return at }
+    // Nothing is known of a point until it has been tried, and it might be the richest. One
+    // that's under its minimum is drawn however it ranks, so that its rock doesn't pack tight.
+    if point.buckets.is_empty() or point.shortfall() > 0 { return at }
     if best is some(leader) and not is_richer(point.recent, points[leader].recent) { continue }
     best = at
   }

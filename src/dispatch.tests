@@ -1,12 +1,12 @@
 import ./point { Limits }
 
-fn unopened() -> Point {
-  Point.new(Limits { cutoff: 20, recent_buckets: 2, bucket_blocks: 1 })
+fn unopened(min_buckets: u32 = 0) -> Point {
+  Point.new(Limits { cutoff: 20, recent_buckets: 2, bucket_blocks: 1, min_buckets })
 }
 
 // A point that has given buckets of these grades. It closes if the last two average below 20%.
-fn drawn(grades: [Size], first_count: Size = 0) -> Point {
-  var point = unopened()
+fn drawn(grades: [Size], first_count: Size = 0, min_buckets: u32 = 0) -> Point {
+  var point = unopened(min_buckets)
   point.open(first_count)
   for grade in grades {
     if not point.is_open() { panic("the test drew from a closed point") }
@@ -60,6 +60,30 @@ test "even drawing goes by counts, so a late point doesn't catch up" {
 
 test "chasing takes a late point as untried, whatever its count" {
   expect choose(:richest, [drawn([100]), drawn([], first_count: 5)], [false, false]) == 1
+}
+
+test "chasing takes the first point that's untried or under its minimum" {
+  short = drawn([25], min_buckets: 2)
+  expect choose(:richest, [drawn([100]), short, drawn([])], all_free) == 1
+  expect choose(:richest, [drawn([100]), drawn([]), short], all_free) == 1
+  expect choose(:richest, [drawn([100]), short, drawn([60], min_buckets: 9)], all_free) == 1
+}
+
+test "chasing goes by real buckets, and back to grades once a minimum is met" {
+  expect choose(:richest, [drawn([60]), drawn([25], 5, min_buckets: 2)], [false, false]) == 1
+  expect choose(:richest, [drawn([60]), drawn([25, 25], min_buckets: 2)], [false, false]) == 0
+}
+
+test "chasing doesn't wait for a point under its minimum that's in use, closed or unopened" {
+  expect choose(:richest, [drawn([25], min_buckets: 9), drawn([60])], [true, false]) == 1
+  points = [drawn([0, 0], min_buckets: 9), unopened(min_buckets: 9), drawn([60])]
+  expect choose(:richest, points, all_free) == 2
+}
+
+test "even drawing picks and waits with no regard to minimums" {
+  points = [drawn([60, 60], min_buckets: 9), drawn([60]), drawn([60], min_buckets: 9)]
+  expect choose(:even, points, all_free) == 1
+  expect choose(:even, points, [false, true, true]) is none
 }
 
 test "the lowest count is of the open points alone" {

@@ -793,3 +793,297 @@ test "a point under its minimum still closes, and says how far short it fell" wi
     }
   })
 }
+
+test "Richest gives a poorer point its minimum, and no more" with scenarios {
+  blocks = "w w\n\n60 40\n\n60 40\n\n60 40\n\n60 40\n\n60 40\n\n60 40\n"
+  points = """
+    \{"name": "A", "x": 1, "y": 1, "z": 1, "travel_seconds": 30},
+    \{"name": "B", "x": 2, "y": 1, "z": 1, "travel_seconds": 30, "min_buckets": 2}
+    """
+  expected = """
+    Cave: 2 x 1 x 7 cells, with 12 blocks of ore
+    Plan: 2 points, 1 loader, cutoff 30.00% over 1 bucket, time limit 0.20 h, seed 1
+
+    Totals                   Even  Richest
+    Recovery                50.0%    50.0%
+    Dilution                 0.0%     0.0%
+    Grade drawn             50.0%    53.3%
+    Ore blocks recovered        6        6
+    Ore blocks stranded         6        6
+    Waste blocks drawn          0        0
+    Buckets                     6        6
+    Time                  0:12:00  0:12:00
+    Loaders idle             0.0%     0.0%
+
+    So far   Even: recovery  dilution  Richest: recovery  dilution
+    0:03:00           16.7%      0.0%              16.7%      0.0%
+    0:06:00           25.0%      0.0%              25.0%      0.0%
+    0:09:00           41.7%      0.0%              41.7%      0.0%
+    0:12:00           50.0%      0.0%              50.0%      0.0%
+
+    Even, by point  Buckets  Ore  Waste  Grade  Status
+    A                     3    3      0  60.0%  still open
+    B                     3    3      0  40.0%  still open
+
+    Richest, by point  Buckets  Ore  Waste  Grade  Status
+    A                        4    4      0  60.0%  still open
+    B                        2    2      0  40.0%  still open
+
+    Cross section at y=1
+    z  Even: 6 stranded  Richest: 6 stranded
+    7  ··                ··
+    6  ··                ··
+    5  ··                ··
+    4  ··                ·█
+    3  ██                ·█
+    2  ██                ██
+    1  ▲▲                ▲▲
+    x  1                 1
+
+    █ stranded ore   · waste   # solid rock   ▲ loading point   (a blank is a void)
+
+    """
+  with_tool(() => {
+    expect run_in_order(blocks, `"recent_buckets": 1, "hours": 0.2`, points)
+      == CommandResult { stdout: expected }
+  })
+}
+
+test "minimums are filled in the plan's order, and don't extend its hours" with scenarios {
+  blocks = "w w w\n\n60 40 50\n\n60 40 50\n\n60 40 50\n\n60 40 50\n\n60 40 50\n"
+  points = """
+    \{"name": "A", "x": 1, "y": 1, "z": 1, "travel_seconds": 30},
+    \{"name": "B", "x": 2, "y": 1, "z": 1, "travel_seconds": 30, "min_buckets": 4},
+    \{"name": "C", "x": 3, "y": 1, "z": 1, "travel_seconds": 30, "min_buckets": 3}
+    """
+  expected = """
+    Cave: 3 x 1 x 6 cells, with 15 blocks of ore
+    Plan: 3 points, 1 loader, cutoff 30.00% over 1 bucket, time limit 0.20 h, seed 1
+
+    Totals                   Even  Richest
+    Recovery                40.0%    40.0%
+    Dilution                 0.0%     0.0%
+    Grade drawn             50.0%    45.0%
+    Ore blocks recovered        6        6
+    Ore blocks stranded         9        9
+    Waste blocks drawn          0        0
+    Buckets                     6        6
+    Time                  0:12:00  0:12:00
+    Loaders idle             0.0%     0.0%
+
+    So far   Even: recovery  dilution  Richest: recovery  dilution
+    0:03:00           13.3%      0.0%              13.3%      0.0%
+    0:06:00           20.0%      0.0%              20.0%      0.0%
+    0:09:00           33.3%      0.0%              33.3%      0.0%
+    0:12:00           40.0%      0.0%              40.0%      0.0%
+
+    Even, by point  Buckets  Ore  Waste  Grade  Status
+    A                     2    2      0  60.0%  still open
+    B                     2    2      0  40.0%  still open, 2 short
+    C                     2    2      0  50.0%  still open, 1 short
+
+    Richest, by point  Buckets  Ore  Waste  Grade  Status
+    A                        1    1      0  60.0%  still open
+    B                        4    4      0  40.0%  still open
+    C                        1    1      0  50.0%  still open, 2 short
+
+    Cross section at y=1
+    z  Even: 9 stranded  Richest: 9 stranded
+    6  ···               ···
+    5  ···               ···
+    4  ···               █·█
+    3  ███               █·█
+    2  ███               █·█
+    1  ▲▲▲               ▲▲▲
+    x  1                 1
+
+    █ stranded ore   · waste   # solid rock   ▲ loading point   (a blank is a void)
+
+    """
+  with_tool(() => {
+    expect run_in_order(blocks, `"recent_buckets": 1, "hours": 0.2`, points)
+      == CommandResult { stdout: expected }
+  })
+}
+
+test "a point can run dry under its minimum" with scenarios {
+  blocks = "w w\n\n# 60\n\n40 60\n\n40 60\n"
+  points = """
+    \{"name": "A", "x": 1, "y": 1, "z": 1, "travel_seconds": 30, "min_buckets": 4},
+    \{"name": "B", "x": 2, "y": 1, "z": 1, "travel_seconds": 30, "min_buckets": 2}
+    """
+  expected = """
+    Cave: 2 x 1 x 4 cells, with 5 blocks of ore
+    Plan: 2 points, 1 loader, cutoff 30.00% over 1 bucket, seed 1
+
+    Totals                   Even  Richest
+    Recovery               100.0%   100.0%
+    Dilution                16.7%    16.7%
+    Grade drawn             43.3%    43.3%
+    Ore blocks recovered        5        5
+    Ore blocks stranded         0        0
+    Waste blocks drawn          1        1
+    Buckets                     7        7
+    Time                  0:14:00  0:14:00
+    Loaders idle             0.0%     0.0%
+
+    So far   Even: recovery  dilution  Richest: recovery  dilution
+    0:03:30           40.0%      0.0%              40.0%      0.0%
+    0:07:00           80.0%      0.0%              60.0%      0.0%
+    0:10:30          100.0%      0.0%             100.0%      0.0%
+    0:14:00          100.0%     16.7%             100.0%     16.7%
+
+    Even, by point  Buckets  Ore  Waste  Grade  Status
+    A                     3    2      0  40.0%  closed: ran dry, 1 short
+    B                     4    3      1  45.0%  closed: below cutoff
+
+    Richest, by point  Buckets  Ore  Waste  Grade  Status
+    A                        3    2      0  40.0%  closed: ran dry, 1 short
+    B                        4    3      1  45.0%  closed: below cutoff
+
+    Cross section at y=1
+    z  Even: 0 stranded  Richest: 0 stranded
+    4  ··                ··
+    3  #·                #·
+    2   ·                 ·
+    1  ▲▲                ▲▲
+    x  1                 1
+
+    █ stranded ore   · waste   # solid rock   ▲ loading point   (a blank is a void)
+
+    """
+  with_tool(() => {
+    expect run_in_order(blocks, `"recent_buckets": 1`, points) == CommandResult { stdout: expected }
+  })
+}
+
+test "a minimum goes by real buckets, and doesn't open a point early" with scenarios {
+  blocks = "w w w\n\n60 40 50\n\n60 40 50\n\n60 40 50\n\n60 40 50\n\n60 40 50\n\n60 40 50\n\n60 40 50\n\n60 40 50\n"
+  points = """
+    \{"name": "A", "x": 1, "y": 1, "z": 1, "travel_seconds": 30},
+    \{"name": "B", "x": 2, "y": 1, "z": 1, "travel_seconds": 30, "min_buckets": 3, "delay_seconds": 480},
+    \{"name": "C", "x": 3, "y": 1, "z": 1, "travel_seconds": 30, "min_buckets": 1200, "after": ["B"]}
+    """
+  expected = """
+    Cave: 3 x 1 x 9 cells, with 24 blocks of ore
+    Plan: 3 points, 1 loader, cutoff 30.00% over 1 bucket, time limit 0.30 h, seed 1
+
+    Totals                   Even  Richest
+    Recovery                37.5%    37.5%
+    Dilution                 0.0%     0.0%
+    Grade drawn             55.6%    53.3%
+    Ore blocks recovered        9        9
+    Ore blocks stranded        15       15
+    Waste blocks drawn          0        0
+    Buckets                     9        9
+    Time                  0:18:00  0:18:00
+    Loaders idle             0.0%     0.0%
+
+    So far   Even: recovery  dilution  Richest: recovery  dilution
+    0:04:30           12.5%      0.0%              12.5%      0.0%
+    0:09:00           20.8%      0.0%              20.8%      0.0%
+    0:13:30           29.2%      0.0%              29.2%      0.0%
+    0:18:00           37.5%      0.0%              37.5%      0.0%
+
+    Even, by point  Buckets  Ore  Waste  Grade   Opened  Finished  Status
+    A                     7    7      0  60.0%  0:00:00         -  still open
+    B                     2    2      0  40.0%  0:08:00         -  still open, 1 short
+    C                     0    0      0      -        -         -  never opened, 1,200 short
+
+    Richest, by point  Buckets  Ore  Waste  Grade   Opened  Finished  Status
+    A                        6    6      0  60.0%  0:00:00         -  still open
+    B                        3    3      0  40.0%  0:08:00         -  still open
+    C                        0    0      0      -        -         -  never opened, 1,200 short
+
+    Cross section at y=1
+    z  Even: 15 stranded  Richest: 15 stranded
+    9  ···                ···
+    8  ··█                ··█
+    7  ··█                ··█
+    6  ·██                ··█
+    5  ·██                ·██
+    4  ·██                ·██
+    3  ·██                ·██
+    2  ·██                ███
+    1  ▲▲▲                ▲▲▲
+    x  1                  1
+
+    █ stranded ore   · waste   # solid rock   ▲ loading point   (a blank is a void)
+
+    """
+  with_tool(() => {
+    expect run_in_order(blocks, `"recent_buckets": 1, "hours": 0.3`, points)
+      == CommandResult { stdout: expected }
+  })
+}
+
+test "a loader doesn't wait for the tunnel of a point that's under its minimum" with scenarios {
+  blocks = "w w w\n\n50 40 60\n\n50 40 60\n\n50 40 60\n\n50 40 60\n\n50 40 60\n\n50 40 60\n"
+  points = """
+    \{"name": "A", "x": 1, "y": 1, "z": 1, "travel_seconds": 30},
+    \{"name": "B", "x": 2, "y": 1, "z": 1, "travel_seconds": 30, "min_buckets": 4},
+    \{"name": "C", "x": 3, "y": 1, "z": 1, "travel_seconds": 30}
+    """
+  expected = """
+    Cave: 3 x 1 x 7 cells, with 18 blocks of ore
+    Plan: 3 points, 2 loaders, cutoff 30.00% over 1 bucket, time limit 0.20 h, seed 1
+
+    Totals                   Even  Richest
+    Recovery                66.7%    66.7%
+    Dilution                 0.0%     0.0%
+    Grade drawn             50.0%    50.8%
+    Ore blocks recovered       12       12
+    Ore blocks stranded         6        6
+    Waste blocks drawn          0        0
+    Buckets                    12       12
+    Time                  0:12:30  0:12:00
+    Loaders idle             4.0%     0.0%
+
+    So far   Even: recovery  dilution  Richest: recovery  dilution
+    0:03:07           22.2%      0.0%              22.2%      0.0%
+    0:06:15           33.3%      0.0%              33.3%      0.0%
+    0:09:22           55.6%      0.0%              55.6%      0.0%
+    0:12:30           66.7%      0.0%              66.7%      0.0%
+
+    Even, by point  Buckets  Ore  Waste  Grade  Status
+    A                     4    4      0  50.0%  still open
+    B                     4    4      0  40.0%  still open
+    C                     4    4      0  60.0%  still open
+
+    Richest, by point  Buckets  Ore  Waste  Grade  Status
+    A                        3    3      0  50.0%  still open
+    B                        4    4      0  40.0%  still open
+    C                        5    5      0  60.0%  still open
+
+    Cross section at y=1
+    z  Even: 6 stranded  Richest: 6 stranded
+    7  ···               ···
+    6  ···               ···
+    5  ···               ···
+    4  ···               ···
+    3  ···               █··
+    2  ███               ██·
+    1  ▲▲▲               ▲▲▲
+    x  1                 1
+
+    █ stranded ore   · waste   # solid rock   ▲ loading point   (a blank is a void)
+
+    """
+  with_tool(() => {
+    expect run_in_order(blocks, `"recent_buckets": 1, "hours": 0.2, "loaders": 2`, points)
+      == CommandResult { stdout: expected }
+  })
+}
+
+// There's time for four trips. If B had no minimum, Richest would draw only one block of its waste.
+test "a series goes by the minimums on every seed" with scenarios {
+  points = """
+    \{"name": "A", "x": 1, "y": 1, "z": 1, "travel_seconds": 60},
+    \{"name": "B", "x": 2, "y": 1, "z": 1, "travel_seconds": 60, "min_buckets": 3}
+    """
+  with_tool(() => {
+    blocks = "60 w40\n\n".repeat(3)
+    report = run_in_order(blocks, `"recent_buckets": 1, "hours": 0.2`, points, "--runs 3").stdout
+    expect rows_of(report, "Dilution, range") == [["50.0%", "to", "50.0%", "75.0%", "to", "75.0%"]]
+  })
+}

@@ -66,6 +66,7 @@ type Several = Int where 1 <= it <= 50
 type Moments = u32 where it <= 4
 type TravelTimes = List<Moments> where it.size >= 1
 type Pause = u32 where it <= 40
+type Minimum = u32 where it <= 12
 type Place = Int where 0 <= it < 40
 
 // A small mine, with a point for each travel time. Its rock is made from the seed. A place counts
@@ -81,6 +82,7 @@ data Case {
   has_time_limit: Bool,
   links: List<(Place, Place)> = [],
   delays: List<Pause> = [],
+  minimums: List<Minimum> = [],
 }
 
 // Of two linked points, the one that's later in a shuffled order waits, so there's no circle.
@@ -98,9 +100,15 @@ fn Case.after(self) -> List<List<Int>> {
 
 fn Case.delay(self, at: Int) -> u32 { @delays.get(at) else 0 }
 
+fn Case.minimum(self, at: Int) -> u32 { @minimums.get(at) else 0 }
+
 // Runs a test on this case, and again with every point open from the start.
 fn Case.with_and_without_order(self) -> Case {
   if each(true, false) { self } else { Case { ..self, links: [], delays: [] } }
+}
+
+fn Case.with_and_without_minimums(self) -> Case {
+  if each(true, false) { self } else { Case { ..self, minimums: [] } }
 }
 
 fn Case.grid(self) -> Grid {
@@ -127,6 +135,7 @@ fn Case.plan(self) -> Plan {
         travel_seconds: @travel[at],
         after: after[at].map(other => "{other}"),
         delay_seconds: @delay(at),
+        min_buckets: @minimum(at),
       }
     }),
     cutoff: 30,
@@ -163,7 +172,11 @@ fn model_choice(points: [ModelPoint], case: Case, now: Int) -> Int? {
     .filled_by(points.size, at => at)
     .filter(at => points[at].is_open() and not points[at].is_busy(now))
   if case.rule is :richest {
-    return free.sorted_by(at => -points[at].average(case.recent_buckets)).first()
+    owed = free.filter(at => {
+      points[at].grades.is_empty() or points[at].grades.size < case.minimum(at)
+    })
+
+    return (owed + free.sorted_by(at => -points[at].average(case.recent_buckets))).first()
   }
 
   free.first_where(at => {
@@ -225,7 +238,8 @@ fn model_run(case: Case, buckets: [List<rock.Assay>]) -> ModelRun {
   ModelRun { draws, spans, seconds: points.map(point => point.free_at).max() else 0, busy_seconds }
 }
 
-fn check_against_model(case: Case) {
+fn check_against_model(mine: Case) {
+  case = mine.with_and_without_minimums()
   outcome = run(case.grid(), case.plan(), case.rule, case.seed)
   model = model_run(case, outcome.points.map(point => point.buckets))
   expect outcome.draws == model.draws
@@ -250,6 +264,7 @@ test "matches that model in a mine of forty points" {
     has_time_limit: false,
     links: List.filled_by(36, at => (Place(at), Place(at + 4))),
     delays: List.filled_by(40, at => Pause(at % 7)),
+    minimums: List.filled_by(40, at => Minimum(at % 9)),
   }
 
   check_against_model(case.with_and_without_order())
@@ -269,6 +284,7 @@ test "matches that model when much happens in the same second" {
     has_time_limit: rng.below(2) == 0,
     links: List.filled_by(4, _ => (Place(rng.below(6)), Place(rng.below(6)))),
     delays: List.filled_by(6, _ => Pause(rng.below(3) / 2)),
+    minimums: List.filled_by(6, _ => Minimum(rng.below(6))),
   })
 }
 
