@@ -62,6 +62,19 @@ pub fn choose(rule: Rule, points: [Point], occupied: [Bool]) -> Int? {
     0 <= at < points.size and points[at].is_open() and not occupied[at]
   }
 
+  // A free point is never left under its minimum while a loader waits, or chases a grade.
+  claim every other, point in points {
+    if rule is :richest
+        and point.is_open()
+        and not occupied[other]
+        and point.buckets.size < point.limits.min_buckets {
+      result is some(at)
+        and 0 <= at <= other
+        and (points[at].buckets.is_empty()
+          or points[at].buckets.size < points[at].limits.min_buckets)
+    }
+  }
+
   // The mine never stands still while a point is open.
   claim if points.any(point => point.is_open()) and not occupied.has(true) { result is not none }
 

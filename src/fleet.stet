@@ -53,10 +53,12 @@ pub type Fleet {
 
 // Every point is judged by the plan's own numbers.
 pub spec fn follow_plan(points: [Point], plan: Plan) -> Bool {
-  every point in points {
+  every at, point in points {
     point.limits.cutoff == plan.cutoff
       and point.limits.recent_buckets == plan.recent_buckets
       and point.limits.bucket_blocks == plan.bucket_blocks
+      and plan.points.get(at) is some(site)
+      and point.limits.min_buckets == site.min_buckets
   }
 }
 

@@ -1087,3 +1087,21 @@ test "a series goes by the minimums on every seed" with scenarios {
     expect rows_of(report, "Dilution, range") == [["50.0%", "to", "50.0%", "75.0%", "to", "75.0%"]]
   })
 }
+
+test "the Buckets column and the shortfall add up to the minimum" with scenarios {
+  minimums: List<u32> = each([0, 30, 999], [12, 0, 5], [20, 20, 20])
+  hours: plan.TimeLimit? = each(none, 0.5)
+  usual = json.decode<Plan>(wide_plan([2, 4, 6]))
+  points = List.filled_by(3, at => plan.Site { ..usual.points[at], min_buckets: minimums[at] })
+  with_tool(() => {
+    write_file("grid", wide_grid())
+    write_file("plan", json.encode(Plan { ..usual, points, hours }))
+    rows = rows_of(run_command("grid plan").stdout, "Drift")
+    expect rows.size == 6
+    for i, row in rows {
+      missing = minimums[i % 3] - total([row], 1)
+      expect (row.last() == "short") == (missing > 0)
+      if missing > 0 { expect row.join(" ").ends_with(", {missing} short") }
+    }
+  })
+}

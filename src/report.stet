@@ -19,6 +19,14 @@ table describe(status: Status) -> Str {
 }
 
 fn status_cell(point: Point) -> Text {
+  // A point either gave its minimum, or its status says how far short it fell.
+  spec missing = point.limits.min_buckets - point.buckets.size
+  claim if missing > 0 {
+    result == "{describe(point.status)}, {missing.with_commas()} short"
+  } else {
+    result == describe(point.status)
+  }
+
   status = describe(point.status)
   shortfall = point.shortfall()
   if shortfall > 0 { "{status}, {shortfall.with_commas()} short" } else { status }
