@@ -90,7 +90,7 @@ A JSON file, such as [example/plan.json](example/plan.json).
 
 | Field | Default | Meaning |
 |-|-|-|
-| `points` | required | Each has a `name`, the `x`, `y` and `z` of a cell of broken rock, and `travel_seconds`, one way from where the loaders tip. It may have `after` and `delay_seconds` too, as below. |
+| `points` | required | Each has a `name`, the `x`, `y` and `z` of a cell of broken rock, and `travel_seconds`, one way from where the loaders tip. It may have `min_buckets`, `after` and `delay_seconds` too, as below. |
 | `cutoff` | required | A point closes when its recent buckets average below this percentage of iron. It has to be above 0. |
 | `recent_buckets` | 5 | How many buckets count as recent, from 1 to 1,000. |
 | `bucket_blocks` | 4 | How many blocks fill a bucket, from 1 to 1,000. |
@@ -98,6 +98,22 @@ A JSON file, such as [example/plan.json](example/plan.json).
 | `loaders` | 1 | How many loaders there are. A point's tunnel takes one at a time. |
 | `loading_seconds` | 60 | What a trip takes besides the driving. |
 | `hours` | none | No loader sets out after this long. Without it, a run lasts until every point has opened and closed. |
+
+## The least that a point must give
+Blasted rock that's left nearly undrawn packs tight, so a point can have a minimum.
+
+| Field | Default | Meaning |
+|-|-|-|
+| `min_buckets` | 0 | How many buckets it should give at least, as the Buckets column counts them. It's a whole number from 0 to 4,294,967,295. |
+
+Richest treats a point that's under its minimum like an untried one. Even shares the buckets out
+anyway, and takes no notice. With `"hours": 4`, Richest gives the first example's points D and E one
+bucket each. With `"min_buckets": 10` on every point they get ten, and A gets 35 in place of 40.
+
+A minimum doesn't open a point early or extend the plan's hours, and **a point under its minimum still
+closes if it falls below the cutoff** or runs dry. In both tables by point, the status of a point
+that ends under its minimum says by how much, as in `still open, 2 short` or
+`closed: below cutoff, 1 short`.
 
 ## Opening points in order
 A tunnel retreats ring by ring, with a pause for each blast, and a level waits for the one above.
@@ -136,8 +152,8 @@ trapped under solid rock. If it reaches the top level, barren waste sinks in to 
 - **Even** sends a free loader to an open point with the lowest count. Each bucket adds one to its
   point's count, which starts at the lowest among the points already open, or at 0 if none is. So a
   late point has no catching up to do.
-- **Richest** tries each point once it has opened, and otherwise sends a free loader to the free point
-  whose recent buckets have the highest average.
+- **Richest** sends a free loader to the first open point with a free tunnel that's untried or under
+  its minimum, and otherwise to the free point whose recent buckets have the highest average.
 
 Even keeps a loader waiting rather than let a point pull ahead, and **under a time limit this can
 decide the comparison.** With 5 loaders and 4 hours, the example recovers 33% under Even and 41%
@@ -148,7 +164,7 @@ about a minute and a half and 800 MB. [NOTES.md](NOTES.md) has the finer rules.
 
 ## What's proved, and what isn't
 These are proved for every grid, plan and seed, of a run that finishes. The proofs start once the
-files' text has been parsed, and end before the report is worked out.
+files' text has been parsed, and end before the report is worked out, except for a point's status.
 
 **The labels** ([src/grid.stet](src/grid.stet))
 - The labels that were found pass their check if and only if each stands before the first row of the
@@ -176,8 +192,8 @@ files' text has been parsed, and end before the report is worked out.
 - A point's count starts at the lowest among the open points, or at 0. Even never picks a point while
   another open one has a lower count, so open points' counts are never more than one apart. If no
   point has to wait, none is ever more than one real bucket ahead of an open one.
-- Richest picks an untried point if one is free, and otherwise the free one with the highest recent
-  average.
+- Richest picks the first free, open point that's untried or under its minimum. Only if there's none
+  does it pick by grade, and then it takes the free one with the highest recent average.
 - No more loaders are out than the plan has. Their timing is only tested, against a model: that a
   free one sets out at once, when it arrives and gets back, what comes first within a second, and the
   time limit. So is that it goes to the point that the rule picked, when several tie.
@@ -195,9 +211,14 @@ files' text has been parsed, and end before the report is worked out.
 - Without a time limit, a run doesn't end until every point has opened and closed. That it does end
   is only tested.
 
+**A point's status** ([src/report.stet](src/report.stet))
+- If a point gave fewer real buckets than its `min_buckets`, its status says how many fewer, and
+  otherwise it has no shortfall. That the tables show each status in its own point's row, and that it
+  agrees with the Buckets column, is only tested.
+
 Checked on every run: no points wait in a circle, and the ore recovered and the ore stranded add up
 to all the ore.
 
 Also only tested: reading the files, which plans are refused and what a refusal names, that both
-rules are given the same grid, plan and luck, that a seed repeats, and the report's other figures,
-such as the idle share, and its pictures.
+rules are given the same grid, plan and luck, that a seed repeats, that a plan without minimums gives
+the report that it always did, and the report's other figures, such as the idle share, and its pictures.

@@ -1,6 +1,6 @@
 #!/bin/sh
 # Draws a cave of a million cells through 100 points, and checks that the report adds up. Then
-# tries a long chain of points that wait for each other, and a much longer circle.
+# tries the largest minimums, a long chain of points that wait for each other, and a much longer circle.
 set -e
 
 awk 'BEGIN {
@@ -30,6 +30,13 @@ test "$(grep -c 'closed: below cutoff' report)" = 200
 tr -d , < report | awk '
   /^Ore blocks/ { even += $4; richest += $5 }
   END { exit !(even == 800000 && richest == 800000) }'
+
+# Waste never runs out, so this only ends because the cutoff closes a point under its minimum.
+sed 's/"travel_seconds"/"min_buckets": 4294967295, &/g' plan > with_minimums
+"$PROGRAM" grid with_minimums > report
+tr -d , < report | awk '
+  /closed: below cutoff [0-9]* short$/ && $2 + $(NF - 1) == 4294967295 { rows++ }
+  END { exit rows != 200 }'
 
 # Writes a row of $1 points that each wait for the next, with the longest delay. The last waits for $2.
 write_chain() {

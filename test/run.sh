@@ -24,6 +24,16 @@ sed 's/"loaders": 2/"loaders": 5, "hours": 4/' "$example/plan.json" > short_shif
 "$PROGRAM" "$example/cave.txt" short_shift > hurried
 grep -q '^Recovery  *33.2%  *40.7%$' hurried
 
+# README.md shows what a minimum does for the points that Richest neglects.
+richest_buckets() {
+  "$PROGRAM" "$example/cave.txt" "$1" | awk '/^Richest, by/ { on = 1 } on && /^[A-E] / { printf "%s ", $2 }'
+}
+
+sed 's/"loaders": 2/&, "hours": 4/' "$example/plan.json" > four_hours
+test "$(richest_buckets four_hours)" = '40 33 16 1 1 '
+sed 's/"travel_seconds"/"min_buckets": 10, &/' four_hours > with_minimums
+test "$(richest_buckets with_minimums)" = '35 33 10 10 10 '
+
 # README.md compares the second example with the same points, all open from the start.
 "$PROGRAM" "$example/retreat_cave.txt" "$example/retreat_plan.json" > in_order
 test "$(grep -c 'closed: below cutoff' in_order)" = 56
