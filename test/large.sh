@@ -1,6 +1,7 @@
 #!/bin/sh
 # Draws a cave of a million cells through 100 points, and checks that the report adds up. Then
-# tries the largest minimums, a long chain of points that wait for each other, and a much longer circle.
+# tries a long chain of points that wait for each other, with and without the largest minimums, and a
+# much longer circle.
 set -e
 
 awk 'BEGIN {
@@ -31,13 +32,6 @@ tr -d , < report | awk '
   /^Ore blocks/ { even += $4; richest += $5 }
   END { exit !(even == 800000 && richest == 800000) }'
 
-# Waste never runs out, so this only ends because the cutoff closes a point under its minimum.
-sed 's/"travel_seconds"/"min_buckets": 4294967295, &/g' plan > with_minimums
-"$PROGRAM" grid with_minimums > report
-tr -d , < report | awk '
-  /closed: below cutoff [0-9]* short$/ && $2 + $(NF - 1) == 4294967295 { rows++ }
-  END { exit rows != 200 }'
-
 # Writes a row of $1 points that each wait for the next, with the longest delay. The last waits for $2.
 write_chain() {
   awk -v size="$1" 'BEGIN { for (x = 1; x <= size; x++) printf "60 " }' > grid
@@ -57,6 +51,13 @@ write_chain 3600 ''
 "$PROGRAM" grid plan > report
 test "$(grep -c 'closed: below cutoff' report)" = 7200
 grep -q '^Time  *4294967895:00:00  *4294967895:00:00$' report
+
+# Waste never runs out, so this only ends because the cutoff closes a point under its minimum.
+sed 's/"travel_seconds"/"min_buckets": 4294967295, &/g' plan > with_minimums
+"$PROGRAM" grid with_minimums > report
+tr -d , < report | awk '
+  /closed: below cutoff [0-9]* short$/ && $2 + $(NF - 1) == 4294967295 { rows++ }
+  END { exit rows != 7200 }'
 
 write_chain 100000 '"P1"'
 code=0
