@@ -138,7 +138,7 @@ fn richest(points: [Point], occupied: [Bool]) -> Int? {
 
     // Nothing is known of a point until it has been tried, and it might be the richest. One
     // that's under its minimum is drawn however it ranks, so that its rock doesn't pack tight.
-    if point.buckets.is_empty() or point.shortfall() > 0 { return at }
+    if point.buckets.is_empty() or point.buckets.size < point.limits.min_buckets { return at }
     if best is some(leader) and not is_richer(point.recent, points[leader].recent) { continue }
     best = at
   }
