@@ -163,13 +163,13 @@ A million cells with 100 points take about 4 seconds and 90 MB. Ten million with
 about a minute and a half and 800 MB. [NOTES.md](NOTES.md) has the finer rules.
 
 ## What's proved, and what isn't
-These are proved for every grid, plan and seed, of a run that finishes. The proofs start once the
-files' text has been parsed, and end before the report is worked out, except for a point's status.
+These rules are proved for any run that finishes, whatever its grid, plan and seed. Reading the files
+and working out the report are only tested, apart from the check of the labels and a point's shortfall.
 
 **The labels** ([src/grid.stet](src/grid.stet))
-- The labels that were found pass their check if and only if each stands before the first row of the
-  level that it names. Finding them and counting the rows before each is only tested. So is that
-  every grid gets the check, which label a refusal names, and that correct labels change nothing.
+- The check passes if each label that was found stands before the first row of the level that it
+  names, and fails otherwise. The rest is only tested: finding the labels and their places, running
+  the check on every grid, which label a refusal names, and that correct labels change nothing.
 
 **The rock** ([src/cave.stet](src/cave.stet))
 - Every block, including waste that has sunk in, is either in the grid or in exactly one bucket.
@@ -185,18 +185,22 @@ files' text has been parsed, and end before the report is worked out, except for
 
 **The points and the loaders** ([src/point.stet](src/point.stet),
 [src/dispatch.stet](src/dispatch.stet), [src/fleet.stet](src/fleet.stet))
-- A point closes as soon as its recent buckets average below the plan's cutoff or one comes up short,
-  and for no other reason. It stays closed, no loader is sent to it, and it records no more buckets.
+- A point closes as soon as it has a full set of recent buckets that average below the cutoff, or a
+  bucket comes up short, even if it's under its minimum. Nothing else closes it. It stays closed, no
+  loader is sent to it, and it records no more buckets.
 - Both rules pick only an open point with a free tunnel, and only keep a loader waiting if the rule
   allows no such point. Ties go to the first in the plan.
-- A point's count starts at the lowest among the open points, or at 0. Even never picks a point while
-  another open one has a lower count, so open points' counts are never more than one apart. If no
-  point has to wait, none is ever more than one real bucket ahead of an open one.
+- Even never picks a point while another open one has a lower count, so it keeps open points' counts
+  within one of each other. A count starts at the lowest among the open points, or at 0. In a plan with
+  no `after` or delay, Even never lets a point get more than one real bucket ahead of an open one.
 - Richest picks the first free, open point that's untried or under its minimum. Only if there's none
   does it pick by grade, and then it takes the free one with the highest recent average.
-- No more loaders are out than the plan has. Their timing is only tested, against a model: that a
-  free one sets out at once, when it arrives and gets back, what comes first within a second, and the
-  time limit. So is that it goes to the point that the rule picked, when several tie.
+- No more loaders are out than the plan has.
+
+The loaders' timing is only tested: that a free one sets out at once, when it arrives and gets back,
+what comes first within a second, and the time limit. When points tie, it's only tested that the loader
+goes to the very one that the rule picked. For Richest, all points that are untried or under their
+minimums tie in this way.
 
 **A whole run** ([src/simulation.stet](src/simulation.stet))
 - The solid rock at the end is just where the planner's grid has it, and the cave and its buckets
@@ -211,14 +215,17 @@ files' text has been parsed, and end before the report is worked out, except for
 - Without a time limit, a run doesn't end until every point has opened and closed. That it does end
   is only tested.
 
-**A point's status** ([src/report.stet](src/report.stet))
+**A point's shortfall** ([src/report.stet](src/report.stet))
 - If a point gave fewer real buckets than its `min_buckets`, its status says how many fewer, and
-  otherwise it has no shortfall. That the tables show each status in its own point's row, and that it
-  agrees with the Buckets column, is only tested.
+  otherwise it has no shortfall. It's only tested that the words before it, such as `still open` or
+  `closed: ran dry`, are the right ones, and that each status is in its own point's row and agrees
+  with the Buckets column.
 
 Checked on every run: no points wait in a circle, and the ore recovered and the ore stranded add up
 to all the ore.
 
-Also only tested: reading the files, which plans are refused and what a refusal names, that both
-rules are given the same grid, plan and luck, that a seed repeats, that a plan without minimums gives
-the report that it always did, and the report's other figures, such as the idle share, and its pictures.
+Also only tested:
+- The report's other figures, including recovery and dilution, and its cross sections.
+- Which plans are refused, and what a refusal names.
+- That both rules get the same grid, plan and luck, and that a seed gives the same report each time.
+- That a plan without minimums gives the same report as before `min_buckets` was added.
