@@ -240,6 +240,13 @@ fn run_on_grid(text: Str) -> CommandResult {
   run_command("grid plan --section y=1")
 }
 
+test "ore with no iron is refused" with scenarios {
+  with_tool(() => {
+    expect run_on_grid("w w\n\n50 0.00\n\n60 0\n")
+      == refusal(`grid: line 3: "0.00" is ore with no iron: write w for barren waste`)
+  })
+}
+
 test "a label between two rows of one level is refused" with scenarios {
   with_tool(() => {
     expect run_on_grid("// z=2\n50 50\n// z=1\n60 60\n") == refusal(
