@@ -35,7 +35,7 @@ test "a sloping wall one block thick doesn't leak" {
 
 test "a void steps sideways as often as the spread says, and equally in each direction" {
   spread: Spread = each(10, 40, 99)
-  start = cave_of("0 1 0\n2 3 4\n0 5 0\n\n0 0 0\n0 0 0\n0 0 0", spread)
+  start = cave_of("w 1 w\n2 3 4\nw 5 w\n\nw w w\nw w w\nw w w", spread)
   var counts = [0; 6], rng = random.new(7)
   for _ in 0..10_000 {
     var cave = copy start

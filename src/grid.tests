@@ -9,12 +9,12 @@ test "levels are listed from the top, rows by y and blocks by x" {
 }
 
 test "each kind of block" {
-  expect parse("# w w4.5 62.25 0 100").cells == [
+  expect parse("# w w4.5 62.25 0.01 100").cells == [
     :solid,
     :broken(Rock { kind: :waste, grade: 0 }),
     :broken(Rock { kind: :waste, grade: 4.5 }),
     ore(62.25),
-    ore(0),
+    ore(0.01),
     ore(100),
   ]
 }
@@ -26,11 +26,11 @@ test "comments, spacing and Windows files don't change the grid" {
 
 type Few = Int where 1 <= it <= 3
 
-// A grid whose blocks count up from 0, with `ending` after each row and `gap` after each level.
+// A grid whose blocks count up from 1, with `ending` after each row and `gap` after each level.
 fn numbered_file(shape: Shape, ending: Str, gap: Str) -> Text {
   var text = ""
   for row in 0..shape.y * shape.z {
-    text.add(List.filled_by(shape.x, i => "{row * shape.x + i}").join(" ") + ending)
+    text.add(List.filled_by(shape.x, i => "{row * shape.x + i + 1}").join(" ") + ending)
     if (row + 1) % shape.y == 0 { text.add(gap) }
   }
 
@@ -52,12 +52,27 @@ test "however its lines end, a grid is read as it was written, or refused" (
     return
   }
 
-  expect grid == Grid { shape, cells: List.filled_by(x * y * z, i => ore(Percent.units(100 * i))) }
+  expect grid
+    == Grid { shape, cells: List.filled_by(x * y * z, i => ore(Percent.units(100 * (i + 1)))) }
 }
 
 test "a word that isn't a block is refused" {
   word = each("ore", "-1", "100.01", "w101", "ww", "##", "1.234", "6,5", "99999999999999999999")
   expect parse("w w\nw {word}") fails BadGrid.bad_block(2, word)
+}
+
+test "however zero is written, it's a grade for waste and not for ore" {
+  zero = "{each("", "+", "-")}{each("0", "00", "0.", ".0", "0.00", "0.000")}{each("", "e2", "E-9")}"
+  expect parse("w{zero}") == parse("w")
+  expect reading("w w\n0.01 {zero}")
+    == :refused("line 2: \"{zero}\" is ore with no iron: write w for barren waste")
+}
+
+test "every other bare grade is ore, however poor" {
+  for units in 1..=10_000 {
+    grade = Percent.units(units)
+    expect parse("{grade}").cells == [ore(grade)]
+  }
 }
 
 test "a grid has to be a box" {
@@ -77,12 +92,12 @@ test "a damaged file is refused, or fills its box" (position: u8, replacement: T
 type Line = row | blank | comment | label(Height)
 type Height = Int where 0 <= it <= 4
 
-// Each row is one block, whose grade is its line's index, so that it can be found in the grid.
+// Each row is one block, whose grade is its line's number, so that it can be found in the grid.
 fn file_of(lines: [Line], ending: Str) -> Text {
   var text = ""
   for index, line in lines {
     match line {
-      :row => text.add("{index}")
+      :row => text.add("{index + 1}")
       :blank => {}
       :comment => text.add("// note")
       :label(z) => text.add("// z={z}")
@@ -96,11 +111,11 @@ fn file_of(lines: [Line], ending: Str) -> Text {
 
 // Where the simulation would find the first row after this line.
 fn next_row(grid: Grid, lines: [Line], index: Size) -> Position? {
-  row = index + try lines[index..].find(:row)
+  line_number = index + 1 + try lines[index..].find(:row)
   for z in 1..=grid.shape.z {
     for y in 1..=grid.shape.y {
       at = Position { x: 1, y, z }
-      if grid.at(at) == ore(Percent.units(100 * row)) { return at }
+      if grid.at(at) == ore(Percent.units(100 * line_number)) { return at }
     }
   }
 

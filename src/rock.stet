@@ -6,7 +6,8 @@ pub type Grade = Percent where 0 <= it <= 100
 
 pub type Kind = ore | waste
 
-pub data Rock { kind: Kind, grade: Grade }
+// Ore always has some iron, or barren rock could be drawn without counting as dilution.
+pub data Rock { kind: Kind, grade: Grade } where kind is :waste or grade > 0
 
 pub const barren_waste = Rock { kind: :waste, grade: 0 }
 
