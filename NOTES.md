@@ -15,7 +15,8 @@
 5. The comparison is fair and can be repeated: both rules start from the same cave, and the same
    files and seed give the same report.
 6. The report adds up: the ore recovered and the ore stranded are all the ore that there was.
-7. In any grid that gets a report, every label stands before the first row of the level that it names.
+7. In any grid that gets a report, every block of ore has some iron, and every label stands before
+   the first row of the level that it names.
 8. Correct labels change nothing: a grid gives exactly the same report with them as without.
 9. No loader sets out for a point until all of its `after` points are finished and its delay has
    passed. A point is finished when it has closed and the loader with its last bucket is back.

@@ -73,6 +73,9 @@ line is one y and each word is one x. All three coordinates count from 1, and z=
 `w4` is waste with 4% iron. A grade has at most two decimals. `//` starts a comment. Lines end
 with LF or CR LF.
 
+Ore with a grade of zero is refused, so write `w` for barren rock. **Any other bare grade is ore,
+however poor:** a block of `0.01` counts toward recovery, and one of `w0.01` toward dilution.
+
 A line that holds only `// z=` and digits is a **label**. Spaces or tabs may stand around the `//`,
 the `=` and the number. Anything else is an ordinary comment, such as `// z=3 is the old haulage
 level`, or a comment after a row's blocks.
@@ -221,8 +224,8 @@ minimums tie in this way.
   `closed: ran dry`, are the right ones, and that each status is in its own point's row and agrees
   with the Buckets column.
 
-Checked on every run: no points wait in a circle, and the ore recovered and the ore stranded add up
-to all the ore.
+Checked on every run: every block of ore has some iron, no points wait in a circle, and the ore
+recovered and the ore stranded add up to all the ore.
 
 Also only tested:
 - The report's other figures, including recovery and dilution, and its cross sections.

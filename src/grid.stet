@@ -55,6 +55,7 @@ pub type BadGrid =
   | empty
   | bad_line_end(line: Int)
   | bad_block(line: Int, word: Text)
+  | barren_ore(line: Int, word: Text)
   | uneven_row(line: Int, found: Int, expected: Int)
   | uneven_level(line: Int, found: Int, expected: Int)
   | label_inside_level(line: Int)
@@ -68,6 +69,8 @@ pub fn BadGrid.message(self) -> Text {
     :bad_block(line, word) =>
       "line {line}: \"{word}\" isn't a block: write #, w, an ore grade such as 62.5 or a waste "
         + "grade such as w4, from 0 to 100 with at most two decimals"
+    :barren_ore(line, word) =>
+      "line {line}: \"{word}\" is ore with no iron: write w for barren waste"
     :uneven_row(line, found, expected) =>
       "line {line}: this row has {found.with_noun("block", "blocks")}, but the first has {expected}"
     :uneven_level(line, found, expected) =>
@@ -82,14 +85,13 @@ pub fn BadGrid.message(self) -> Text {
 
 fn parse_grade(text: Str) -> Grade? { Grade.of(try Percent.read(text)) }
 
-fn parse_block(word: Str) -> Ground? {
+fn parse_block(word: Str, line: Int) -> Ground {
   if word == "#" { return :solid }
   if word == "w" { return :broken(barren_waste) }
-  if word.strip_prefix("w") is some(grade) {
-    return :broken(Rock { kind: :waste, grade: try parse_grade(grade) })
-  }
-
-  :broken(Rock { kind: :ore, grade: try parse_grade(word) })
+  grade = parse_grade(word.strip_prefix("w") else word) else fail BadGrid.bad_block(line, word)
+  if word.starts_with("w") { return :broken(Rock { kind: :waste, grade }) }
+  if grade == 0 { fail BadGrid.barren_ore(line, word) }
+  :broken(Rock { kind: :ore, grade })
 }
 
 data Row { line: Int, text: Str }
@@ -166,9 +168,7 @@ pub fn parse(text: Str) -> Grid {
     for row in level {
       words = row.text.words().list()
       if words.size != shape.x { fail BadGrid.uneven_row(row.line, words.size, shape.x) }
-      for word in words {
-        cells.push(parse_block(word) else fail BadGrid.bad_block(row.line, word))
-      }
+      for word in words { cells.push(parse_block(word, row.line)) }
     }
   }
 

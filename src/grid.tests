@@ -215,6 +215,7 @@ test "any other mistake in a grid is reported before a wrong label" {
   expect parse("// z=9\n") fails BadGrid.empty
   expect parse("// z=9\nw\n// z=8\nw\rw\n") fails BadGrid.bad_line_end(4)
   expect parse("// z=9\nw\n// z=8\nore\n") fails BadGrid.bad_block(4, "ore")
+  expect parse("// z=9\nw\n// z=8\n0\n") fails BadGrid.barren_ore(4, "0")
   expect parse("// z=9\nw\n// z=8\nw w\n") fails BadGrid.uneven_row(4, 2, 1)
   expect parse("// z=9\nw\n// z=8\nw\n\nw\n") fails BadGrid.uneven_level(6, 1, 2)
 }
