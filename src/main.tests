@@ -856,7 +856,123 @@ test "Richest gives a poorer point its minimum, and no more" with scenarios {
   })
 }
 
-test "minimums are filled in the plan's order, and don't extend its hours" with scenarios {
+test "Richest meets the last point's minimum while there's still time" with scenarios {
+  blocks = "w w w\n\n60 40 50\n\n60 40 50\n\n60 40 50\n\n60 40 50\n\n60 40 50\n\n60 40 50\n"
+  points = """
+    \{"name": "A", "x": 1, "y": 1, "z": 1, "travel_seconds": 30, "min_buckets": 2},
+    \{"name": "B", "x": 2, "y": 1, "z": 1, "travel_seconds": 30, "min_buckets": 2},
+    \{"name": "C", "x": 3, "y": 1, "z": 1, "travel_seconds": 30, "min_buckets": 2}
+    """
+  expected = """
+    Cave: 3 x 1 x 7 cells, with 18 blocks of ore
+    Plan: 3 points, 2 loaders, cutoff 30.00% over 1 bucket, time limit 0.10 h, seed 1
+
+    Totals                   Even  Richest
+    Recovery                33.3%    33.3%
+    Dilution                 0.0%     0.0%
+    Grade drawn             50.0%    50.0%
+    Ore blocks recovered        6        6
+    Ore blocks stranded        12       12
+    Waste blocks drawn          0        0
+    Buckets                     6        6
+    Time                  0:06:30  0:06:00
+    Loaders idle             7.7%     0.0%
+
+    So far   Even: recovery  dilution  Richest: recovery  dilution
+    0:01:37           11.1%      0.0%              11.1%      0.0%
+    0:03:15           22.2%      0.0%              22.2%      0.0%
+    0:04:52           27.8%      0.0%              33.3%      0.0%
+    0:06:30           33.3%      0.0%              33.3%      0.0%
+
+    Even, by point  Buckets  Ore  Waste  Grade  Status
+    A                     2    2      0  60.0%  still open
+    B                     2    2      0  40.0%  still open
+    C                     2    2      0  50.0%  still open
+
+    Richest, by point  Buckets  Ore  Waste  Grade  Status
+    A                        2    2      0  60.0%  still open
+    B                        2    2      0  40.0%  still open
+    C                        2    2      0  50.0%  still open
+
+    Cross section at y=1
+    z  Even: 12 stranded  Richest: 12 stranded
+    7  ···                ···
+    6  ···                ···
+    5  ···                ···
+    4  ███                ███
+    3  ███                ███
+    2  ███                ███
+    1  ▲▲▲                ▲▲▲
+    x  1                  1
+
+    █ stranded ore   · waste   # solid rock   ▲ loading point   (a blank is a void)
+
+    """
+  with_tool(() => {
+    expect run_in_order(blocks, `"recent_buckets": 1, "loaders": 2, "hours": 0.1`, points)
+      == CommandResult { stdout: expected }
+  })
+}
+
+test "Richest tries every point before it goes to the one that's furthest short" with scenarios {
+  blocks = "w w w\n\n60 40 50\n\n60 40 50\n\n60 40 50\n\n60 40 50\n\n60 40 50\n\n60 40 50\n"
+  points = """
+    \{"name": "A", "x": 1, "y": 1, "z": 1, "travel_seconds": 30, "min_buckets": 4},
+    \{"name": "B", "x": 2, "y": 1, "z": 1, "travel_seconds": 30, "min_buckets": 6},
+    \{"name": "C", "x": 3, "y": 1, "z": 1, "travel_seconds": 30}
+    """
+  expected = """
+    Cave: 3 x 1 x 7 cells, with 18 blocks of ore
+    Plan: 3 points, 1 loader, cutoff 30.00% over 1 bucket, time limit 0.20 h, seed 1
+
+    Totals                   Even  Richest
+    Recovery                33.3%    33.3%
+    Dilution                 0.0%     0.0%
+    Grade drawn             50.0%    48.3%
+    Ore blocks recovered        6        6
+    Ore blocks stranded        12       12
+    Waste blocks drawn          0        0
+    Buckets                     6        6
+    Time                  0:12:00  0:12:00
+    Loaders idle             0.0%     0.0%
+
+    So far   Even: recovery  dilution  Richest: recovery  dilution
+    0:03:00           11.1%      0.0%              11.1%      0.0%
+    0:06:00           16.7%      0.0%              16.7%      0.0%
+    0:09:00           27.8%      0.0%              27.8%      0.0%
+    0:12:00           33.3%      0.0%              33.3%      0.0%
+
+    Even, by point  Buckets  Ore  Waste  Grade  Status
+    A                     2    2      0  60.0%  still open, 2 short
+    B                     2    2      0  40.0%  still open, 4 short
+    C                     2    2      0  50.0%  still open
+
+    Richest, by point  Buckets  Ore  Waste  Grade  Status
+    A                        2    2      0  60.0%  still open, 2 short
+    B                        3    3      0  40.0%  still open, 3 short
+    C                        1    1      0  50.0%  still open
+
+    Cross section at y=1
+    z  Even: 12 stranded  Richest: 12 stranded
+    7  ···                ···
+    6  ···                ···
+    5  ···                ··█
+    4  ███                █·█
+    3  ███                ███
+    2  ███                ███
+    1  ▲▲▲                ▲▲▲
+    x  1                  1
+
+    █ stranded ore   · waste   # solid rock   ▲ loading point   (a blank is a void)
+
+    """
+  with_tool(() => {
+    expect run_in_order(blocks, `"recent_buckets": 1, "hours": 0.2`, points)
+      == CommandResult { stdout: expected }
+  })
+}
+
+test "equal shortfalls go in the plan's order, and minimums don't extend its hours" with scenarios {
   blocks = "w w w\n\n60 40 50\n\n60 40 50\n\n60 40 50\n\n60 40 50\n\n60 40 50\n"
   points = """
     \{"name": "A", "x": 1, "y": 1, "z": 1, "travel_seconds": 30},
@@ -870,7 +986,7 @@ test "minimums are filled in the plan's order, and don't extend its hours" with 
     Totals                   Even  Richest
     Recovery                40.0%    40.0%
     Dilution                 0.0%     0.0%
-    Grade drawn             50.0%    45.0%
+    Grade drawn             50.0%    46.7%
     Ore blocks recovered        6        6
     Ore blocks stranded         9        9
     Waste blocks drawn          0        0
@@ -891,16 +1007,16 @@ test "minimums are filled in the plan's order, and don't extend its hours" with 
 
     Richest, by point  Buckets  Ore  Waste  Grade  Status
     A                        1    1      0  60.0%  still open
-    B                        4    4      0  40.0%  still open
-    C                        1    1      0  50.0%  still open, 2 short
+    B                        3    3      0  40.0%  still open, 1 short
+    C                        2    2      0  50.0%  still open, 1 short
 
     Cross section at y=1
     z  Even: 9 stranded  Richest: 9 stranded
     6  ···               ···
     5  ···               ···
-    4  ···               █·█
+    4  ···               █··
     3  ███               █·█
-    2  ███               █·█
+    2  ███               ███
     1  ▲▲▲               ▲▲▲
     x  1                 1
 
