@@ -12,13 +12,15 @@ pub spec fn is_furthest_behind(point: Point, points: [Point]) -> Bool {
   }
 }
 
-// Whether Richest owes this point a visit whatever its grade: it's untried or under its minimum.
-spec fn is_owed(point: Point) -> Bool { point.buckets.size < max(point.limits.min_buckets, 1) }
+spec fn buckets_short(point: Point) -> Int { max(point.limits.min_buckets - point.buckets.size, 0) }
 
-// Whether Richest prefers a to b. An owed point comes first, and then the higher recent average.
+// Whether Richest prefers a to b. An untried point comes first, and then the one that's further
+// short of its minimum. The recent average only decides if neither is short.
 pub spec fn outranks(a: Point, b: Point) -> Bool {
-  not is_owed(b)
-    and (is_owed(a) or a.recent.iron * b.recent.blocks > b.recent.iron * a.recent.blocks)
+  if b.buckets.is_empty() { return false }
+  if a.buckets.is_empty() { return true }
+  if buckets_short(a) > 0 or buckets_short(b) > 0 { return buckets_short(a) > buckets_short(b) }
+  a.recent.iron * b.recent.blocks > b.recent.iron * a.recent.blocks
 }
 
 spec fn is_candidate(rule: Rule, points: [Point], occupied: [Bool], at: Int) -> Bool {
@@ -69,9 +71,18 @@ pub fn choose(rule: Rule, points: [Point], occupied: [Bool]) -> Int? {
         and not occupied[other]
         and point.buckets.size < point.limits.min_buckets {
       result is some(at)
-        and 0 <= at <= other
+        and 0 <= at < points.size
         and (points[at].buckets.is_empty()
           or points[at].buckets.size < points[at].limits.min_buckets)
+    }
+  }
+
+  // Richest never takes a tried point over a free one that's untried, or further short.
+  claim if rule is :richest and result is some(at) and not points[at].buckets.is_empty() {
+    every other, point in points {
+      if point.is_open() and not occupied[other] {
+        not point.buckets.is_empty() and buckets_short(point) <= buckets_short(points[at])
+      }
     }
   }
 
@@ -129,7 +140,7 @@ fn richest(points: [Point], occupied: [Bool]) -> Int? {
     invariant if best is some(leader) {
       leader < at
         and is_candidate(:richest, points, occupied, leader)
-        and not is_owed(points[leader])
+        and points[leader].buckets.size >= max(points[leader].limits.min_buckets, 1)
     }
 
     invariant leads(:richest, points, occupied, best, at)

@@ -62,11 +62,24 @@ test "chasing takes a late point as untried, whatever its count" {
   expect choose(:richest, [drawn([100]), drawn([], first_count: 5)], [false, false]) == 1
 }
 
-test "chasing takes the first point that's untried or under its minimum" {
-  short = drawn([25], min_buckets: 2)
-  expect choose(:richest, [drawn([100]), short, drawn([])], all_free) == 1
+test "chasing takes the first untried point, whatever the minimums" {
+  short = drawn([25], min_buckets: each(2, u32.max_value()))
+  expect choose(:richest, [drawn([100]), short, drawn([])], all_free) == 2
   expect choose(:richest, [drawn([100]), drawn([]), short], all_free) == 1
-  expect choose(:richest, [drawn([100]), short, drawn([60], min_buckets: 9)], all_free) == 1
+  expect choose(:richest, [short, drawn([]), drawn([], min_buckets: 9)], all_free) == 1
+}
+
+test "chasing takes the point that's the most buckets short" {
+  points = [drawn([100]), drawn([25], min_buckets: 2), drawn([60], min_buckets: 9)]
+  expect choose(:richest, points, all_free) == 2
+  expect choose(:richest, points, [false, false, true]) == 1
+  nearly_met = drawn([60, 60, 60], min_buckets: 4)
+  expect choose(:richest, [nearly_met, drawn([25], min_buckets: 3)], [false, false]) == 1
+}
+
+test "equally short points are taken in the plan's order, whatever their grades" {
+  points = [drawn([100]), drawn([25, 25], min_buckets: 4), drawn([60], min_buckets: 3)]
+  expect choose(:richest, points, all_free) == 1
 }
 
 test "chasing goes by real buckets, and back to grades once a minimum is met" {

@@ -172,11 +172,12 @@ fn model_choice(points: [ModelPoint], case: Case, now: Int) -> Int? {
     .filled_by(points.size, at => at)
     .filter(at => points[at].is_open() and not points[at].is_busy(now))
   if case.rule is :richest {
-    owed = free.filter(at => {
-      points[at].grades.is_empty() or points[at].grades.size < case.minimum(at)
-    })
-
-    return (owed + free.sorted_by(at => -points[at].average(case.recent_buckets))).first()
+    untried = free.filter(at => points[at].grades.is_empty())
+    short = free
+      .filter(at => points[at].grades.size < case.minimum(at))
+      .sorted_by(at => points[at].grades.size - case.minimum(at))
+    by_grade = free.sorted_by(at => -points[at].average(case.recent_buckets))
+    return (untried + short + by_grade).first()
   }
 
   free.first_where(at => {
