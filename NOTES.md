@@ -21,7 +21,8 @@
 9. No loader sets out for a point until all of its `after` points are finished and its delay has
    passed. A point is finished when it has closed and the loader with its last bucket is back.
 10. Without a time limit, a run doesn't end until every point has opened and closed.
-11. Richest never picks by grade while an open point with a free tunnel is under its minimum.
+11. Among open points with free tunnels, Richest never takes a tried one over one that's untried or
+    further short of its minimum. So it never picks by grade while one of them is under its minimum.
 12. Every point either gives its minimum, or its status says how far short it fell.
 
 ## Other rules
@@ -34,8 +35,6 @@
   both in the report and toward the point's minimum.
 - Even keeps a loader waiting rather than let a point pull ahead. That happens when all the open
   points with the lowest count have loaders in their tunnels.
-- Richest fills minimums in the plan's order, however far short each point is. So under a time limit,
-  an early point's minimum can leave a later point untried.
 - A point's count starts at the lowest among the points that are open as it opens, or at 0. A point
   that has closed isn't among them, even if its last loader is still on the way back.
 - Within one second, loaders on their way arrive or get back, then points open, and then free loaders

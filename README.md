@@ -109,9 +109,11 @@ Blasted rock that's left nearly undrawn packs tight, so a point can have a minim
 |-|-|-|
 | `min_buckets` | 0 | How many buckets it should give at least, as the Buckets column counts them. It's a whole number from 0 to 4,294,967,295. |
 
-Richest treats a point that's under its minimum like an untried one. Even shares the buckets out
-anyway, and takes no notice. With `"hours": 4`, Richest gives the first example's points D and E one
-bucket each. With `"min_buckets": 10` on every point they get ten, and A gets 35 in place of 40.
+Once it has tried every free point, Richest goes to the one that's the most buckets short of its
+minimum. Even shares the buckets out anyway, and takes no notice. With `"hours": 4`, Richest gives the
+first example's points D and E one bucket each. With `"min_buckets": 10` on every point they get ten,
+and A gets 33 in place of 40. **A time limit can still leave a point short:** with minimums of 30,
+Richest leaves each point 7 or 8 short.
 
 A minimum doesn't open a point early or extend the plan's hours, and **a point under its minimum still
 closes if it falls below the cutoff** or runs dry. In both tables by point, the status of a point
@@ -155,8 +157,9 @@ trapped under solid rock. If it reaches the top level, barren waste sinks in to 
 - **Even** sends a free loader to an open point with the lowest count. Each bucket adds one to its
   point's count, which starts at the lowest among the points already open, or at 0 if none is. So a
   late point has no catching up to do.
-- **Richest** sends a free loader to the first open point with a free tunnel that's untried or under
-  its minimum, and otherwise to the free point whose recent buckets have the highest average.
+- **Richest** chooses among the open points with free tunnels. It takes an untried point, or else the
+  one that's the most buckets short of its minimum. If none is short, it takes the one whose recent
+  buckets have the highest average. Ties go to the first in the plan, and all untried points tie.
 
 Even keeps a loader waiting rather than let a point pull ahead, and **under a time limit this can
 decide the comparison.** With 5 loaders and 4 hours, the example recovers 33% under Even and 41%
@@ -196,14 +199,15 @@ and working out the report are only tested, apart from the check of the labels a
 - Even never picks a point while another open one has a lower count, so it keeps open points' counts
   within one of each other. A count starts at the lowest among the open points, or at 0. In a plan with
   no `after` or delay, Even never lets a point get more than one real bucket ahead of an open one.
-- Richest picks the first free, open point that's untried or under its minimum. Only if there's none
-  does it pick by grade, and then it takes the free one with the highest recent average.
+- Among the open points with free tunnels, Richest never takes a tried one over one that's untried or
+  further short of its minimum. Only if none is untried or short does it pick by grade, and then it
+  takes the highest recent average.
 - No more loaders are out than the plan has.
 
 The loaders' timing is only tested: that a free one sets out at once, when it arrives and gets back,
 what comes first within a second, and the time limit. When points tie, it's only tested that the loader
-goes to the very one that the rule picked. For Richest, all points that are untried or under their
-minimums tie in this way.
+goes to the very one that the rule picked. For Richest, all untried points tie in this way, and so do
+tried ones that are equally far under their minimums.
 
 **A whole run** ([src/simulation.stet](src/simulation.stet))
 - The solid rock at the end is just where the planner's grid has it, and the cave and its buckets

@@ -140,21 +140,25 @@ fn richest(points: [Point], occupied: [Bool]) -> Int? {
     invariant if best is some(leader) {
       leader < at
         and is_candidate(:richest, points, occupied, leader)
-        and points[leader].buckets.size >= max(points[leader].limits.min_buckets, 1)
+        and not points[leader].buckets.is_empty()
     }
 
     invariant leads(:richest, points, occupied, best, at)
 
     if not point.is_open() or occupied[at] { continue }
 
-    // Nothing is known of a point until it has been tried, and it might be the richest. One
-    // that's under its minimum is drawn however it ranks, so that its rock doesn't pack tight.
-    if point.buckets.is_empty() or point.buckets.size < point.limits.min_buckets { return at }
-    if best is some(leader) and not is_richer(point.recent, points[leader].recent) { continue }
+    // Nothing is known of a point until it has been tried, and it might be the richest.
+    if point.buckets.is_empty() { return at }
+    if best is some(leader) and not is_shorter_or_richer(point, points[leader]) { continue }
     best = at
   }
 
   best
+}
+
+// A point under its minimum is drawn whatever its grade, so that its rock doesn't pack tight.
+fn is_shorter_or_richer(a: Point, b: Point) -> Bool {
+  a.shortfall() > b.shortfall() or (b.shortfall() == 0 and is_richer(a.recent, b.recent))
 }
 
 fn is_richer(a: Assay, b: Assay) -> Bool { i128(a.iron) * b.blocks > i128(b.iron) * a.blocks }

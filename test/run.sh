@@ -31,8 +31,17 @@ richest_buckets() {
 
 sed 's/"loaders": 2/&, "hours": 4/' "$example/plan.json" > four_hours
 test "$(richest_buckets four_hours)" = '40 33 16 1 1 '
-sed 's/"travel_seconds"/"min_buckets": 10, &/' four_hours > with_minimums
-test "$(richest_buckets with_minimums)" = '35 33 10 10 10 '
+
+richest_with_minimums() {
+  sed "s/\"travel_seconds\"/\"min_buckets\": $1, &/" four_hours > with_minimums
+  richest_buckets with_minimums
+}
+
+test "$(richest_with_minimums 10)" = '33 33 13 10 10 '
+
+# There's time for 21 buckets each. There isn't for 30, and then the points share the shortfall.
+test "$(richest_with_minimums 21)" = '24 24 21 21 21 '
+test "$(richest_with_minimums 30)" = '23 23 22 22 22 '
 
 # README.md compares the second example with the same points, all open from the start.
 "$PROGRAM" "$example/retreat_cave.txt" "$example/retreat_plan.json" > in_order
