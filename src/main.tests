@@ -269,6 +269,18 @@ test "a label that names another level is refused" with scenarios {
   })
 }
 
+test "a label with a capital Z or invisible marks is checked like any other" with scenarios {
+  (text, line) = each(
+    ("\u{feff}// z=3\nw w\n\n\u{feff}// z=1\n60 60\n\n\u{feff}// z=2\n50 50\n", 4),
+    ("// A small panel\n//\u{200b} Z=1\u{a0}\n60 60\n\nw w\n", 2),
+  )
+  with_tool(() => {
+    expect run_on_grid(text) == refusal(
+      "grid: line {line}: this label's level is really z=2: levels are listed from the top down"
+    )
+  })
+}
+
 test "a label after the last row is refused" with scenarios {
   with_tool(() => {
     expect run_on_grid("50 50\n\n60 60\n\n// z=1\n")
