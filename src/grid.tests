@@ -92,15 +92,20 @@ test "a damaged file is refused, or fills its box" (position: u8, replacement: T
 type Line = row | blank | comment | label(Height)
 type Height = Int where 0 <= it <= 4
 
+// How the labels are written. The gap goes wherever a label may have spaces.
+data Spelling { letter: Text = "z", gap: Text = " " }
+
+fn Spelling.label(self, z: Int) -> Text { "{@gap}//{@gap}{@letter}{@gap}={@gap}{z}{@gap}" }
+
 // Each row is one block, whose grade is its line's number, so that it can be found in the grid.
-fn file_of(lines: [Line], ending: Str) -> Text {
+fn file_of(lines: [Line], ending: Str, spelling: Spelling = Spelling {}) -> Text {
   var text = ""
   for index, line in lines {
     match line {
       :row => text.add("{index + 1}")
       :blank => {}
       :comment => text.add("// note")
-      :label(z) => text.add("// z={z}")
+      :label(z) => text.add(spelling.label(z))
     }
 
     text.add(ending)
@@ -179,7 +184,12 @@ test "no slip in a labeled grid leaves a false label unnoticed" (y: Few, z: Few,
     }
   }
 
-  expect reading(file_of(lines, each("\n", "\r\n", "\r\r\n"))) == expected_reading(lines)
+  spelling = Spelling {
+    letter: each("z", "Z"),
+    gap: each("", " ", "\u{feff}", "\u{200e} \u{a0}\u{200b}"),
+  }
+
+  expect reading(file_of(lines, each("\n", "\r\n", "\r\r\n"), spelling)) == expected_reading(lines)
 }
 
 test "a label may have spaces, tabs and leading zeros" {
@@ -190,13 +200,32 @@ test "a label may have spaces, tabs and leading zeros" {
     == :refused("line 1: this label's level is really z=1: levels are listed from the top down")
 }
 
+test "no space or invisible mark hides a label, or makes a row of it" {
+  property = each("White_Space", "Default_Ignorable_Code_Point", "Format", "Control")
+  ranges = unicode.property_ranges(property) else panic("Unicode has that property")
+  for range in ranges.chunks(2) {
+    for code in range[0]..=range[1] {
+      mark = Char.of(u32(code)) else panic("none of these is a surrogate")
+      if "\n\r\u{b}\u{c}\u{85}\u{2028}\u{2029}".contains("{mark}") { continue }
+      spelling = Spelling { gap: "{mark}" }
+      expect reading("w\n\n{spelling.label(1)}\nw") == reading("w\n\nw")
+      expect parse("w\n\n{spelling.label(2)}\nw") fails BadGrid.wrong_label(3, 1)
+    }
+  }
+}
+
+test "a stray line break is refused inside a label, and doesn't hide one that it's beside" {
+  mark = each("\r", "\u{b}", "\u{c}", "\u{85}", "\u{2028}", "\u{2029}")
+  expect parse("//{mark}z=1\nw") fails BadGrid.bad_line_end(1)
+  expect parse("{mark}// z=2{mark}\nw") fails BadGrid.wrong_label(1, 1)
+}
+
 test "anything else is an ordinary comment" {
   comment = each(
     "z=3 is the old haulage level",
     "level z=3",
     "z=3 // top",
     "/ z=3",
-    "Z=3",
     "y=3",
     "z 3",
     "z=",
@@ -206,7 +235,7 @@ test "anything else is an ordinary comment" {
     "z=3.0",
     "z=3 3",
     "z=٣",
-    "z=\u{a0}3",
+    "z=3\u{200b}3",
   )
   expect parse("//{comment}\nw\n//{comment}\nw // z=3\n//{comment}") == parse("w\nw")
 }
