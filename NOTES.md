@@ -61,8 +61,11 @@
 - A cross section's count includes any ore in the cells that its ▲ marks hide.
 - Any other mistake in a grid is reported before a wrong label, and a wrong label before any mistake
   in the plan.
-- A label's number may have leading zeros and be of any size. `// Z=3` and `// z=-1` are ordinary
-  comments. If several labels stand before one level, each has to be right.
+- A label's number may have leading zeros and be of any size. If several labels stand before one
+  level, each has to be right.
+- In a label, a space or invisible mark is any character that Unicode calls white space, default
+  ignorable, format or control. One between the number's digits makes the line an ordinary comment,
+  as a space does. A line break inside a label is refused, as in any other line.
 - Two points can't share a name or a cell, and an unknown field in the plan is refused.
 - Any other mistake in a plan is reported before an unknown name in `after`, and the first unknown
   name before any circle. Of several circles just one is named, which may not be the shortest.

@@ -76,9 +76,10 @@ with LF or CR LF.
 Ore with a grade of zero is refused, so write `w` for barren rock. **Any other bare grade is ore,
 however poor:** a block of `0.01` counts toward recovery, and one of `w0.01` toward dilution.
 
-A line that holds only `// z=` and digits is a **label**. Spaces or tabs may stand around the `//`,
-the `=` and the number. Anything else is an ordinary comment, such as `// z=3 is the old haulage
-level`, or a comment after a row's blocks.
+A line that holds only `// z=` or `// Z=` and digits is a **label**. Any kind of space or invisible
+mark, such as a tab, a no-break space or a byte-order mark, may stand around the `//`, the `=` and the
+number. Anything else is an ordinary comment, such as `// z=3 is the old haulage level`, `// z=-1`, or
+a comment after a row's blocks.
 
 The label `// z=N` says that the next row of blocks is the first row of level N. If that isn't so,
 or no row follows, the grid is refused. The message has the line of the first label that stands

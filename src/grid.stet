@@ -99,13 +99,20 @@ data Row { line: Int, text: Str }
 // A line such as `// z=3`. Its z is none if the number is too large for an Int.
 data Label { line: Int, z: Int?, rows_before: Size }
 
-// The CR is what `lines` leaves of a CR CR LF.
-const padding = ascii_set(" \t\r")
+fn is_invisible(c: Char) -> Bool {
+  c.is_space() or unicode.is_default_ignorable(c) or unicode.category(c) is :format | :control
+}
+
+fn trim_invisible(text: Str) -> Str { unicode.trim_where(text, is_invisible) }
 
 // The digits of a label, or none for any other line.
 fn label_digits(line: Str) -> Str? {
-  var rest = line.trim_chars(padding)
-  for mark in ["//", "z", "="] { rest = (try rest.strip_prefix(mark)).trim_chars(padding) }
+  var rest = trim_invisible(line)
+  for mark in ["//", "z", "="] {
+    if not rest.first_bytes(mark.size).equals_no_case_ascii(mark) { return none }
+    rest = trim_invisible(rest[mark.size..])
+  }
+
   if not rest.is_empty() and rest.bytes.all(byte => byte.is_digit()) { rest } else { none }
 }
 
@@ -121,11 +128,13 @@ fn split_levels(text: Str) -> (List<List<Row>>, List<Label>) {
   for index, line in text.lines() {
     if has_inner_break(line) { fail BadGrid.bad_line_end(index + 1) }
     (blocks, comment) = line.cut_text("//")
-    if not blocks.is_blank() {
+
+    // Labels come first, since `is_blank` doesn't know every mark that may stand before one.
+    if label_digits(line) is some(digits) {
+      labels.push(Label { line: index + 1, z: digits.parse_digits(10), rows_before })
+    } else if not blocks.is_blank() {
       level.push(Row { line: index + 1, text: blocks })
       rows_before += 1
-    } else if label_digits(line) is some(digits) {
-      labels.push(Label { line: index + 1, z: digits.parse_digits(10), rows_before })
     } else if comment is none and not level.is_empty() {
       levels.push(replace(edit level, []))
     }
