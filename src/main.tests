@@ -370,6 +370,17 @@ fn run_in_order(grid: Str, settings: Str, points: Str, options: Str = "") -> Com
   run_command("grid plan --section y=1 {options}")
 }
 
+test "two points that would show the same name are refused" with scenarios {
+  points = """
+    \{"name": "\u{c5}", "x": 1, "y": 1, "z": 1, "travel_seconds": 30},
+    \{"name": "A\u{30a} ", "x": 2, "y": 1, "z": 1, "travel_seconds": 30}
+    """
+  with_tool(() => {
+    expect run_in_order("w w\n\n60 60\n", `"recent_buckets": 1`, points)
+      == refusal("plan: point \"A\u{30a} \" has the same name as another")
+  })
+}
+
 test "an unknown name in `after` is refused" with scenarios {
   points = """
     \{"name": "North", "x": 1, "y": 1, "z": 1, "travel_seconds": 30},
