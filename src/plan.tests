@@ -1,3 +1,4 @@
+import sim
 import ./grid
 
 fn site(name: Str, x: Int, y: Int, z: Int, after: List<Text> = []) -> Text {
@@ -58,6 +59,48 @@ test "each point needs a cell of broken rock and a name of its own" {
     == `point "A" is outside the grid, which is 3 x 1 x 2`
 }
 
+// What a reader sees in a name, and two ways to type it.
+table Piece  | composed: Str | decomposed: Str {
+  capital    | "A"           | "A"
+  small      | "a"           | "a"
+  greek      | "\u{391}"     | "\u{391}"
+  wide       | "\u{ff21}"    | "\u{ff21}"
+  spaced     | "A A"         | "A A"
+  ring       | "\u{c5}"      | "A\u{30a}"
+  small_ring | "\u{e5}"      | "a\u{30a}"
+  dots       | "\u{c4}"      | "A\u{308}"
+  two_marks  | "\u{1ec7}"    | "\u{ea}\u{323}"
+}
+
+type Pieces = List<Piece> where 1 <= it.size <= 3
+
+// One of the ways to type a name, which may have spaces at either end.
+fn typed(pieces: [Piece]) -> Text {
+  ends: List<Text> = ["", " ", "\t", "\u{a0}", " \u{3000}"]
+  letters = pieces.map(piece => if Sim.below(2) == 0 { piece.composed } else { piece.decomposed })
+  "{sim.one_of(ends)}{letters.join("")}{sim.one_of(ends)}"
+}
+
+test "however they're typed, names clash just if their letters are the same" (
+  first: Pieces,
+  other: Pieces,
+) {
+  second = each(first, other)
+  written = [typed(first), "B", typed(second)]
+  sites = List.filled_by(3, at => site(written[at], 1 + at, 1, 2))
+  if first == second {
+    expect problem(`"cutoff": 30`, sites) == "point \"{written[2]}\" has the same name as another"
+  } else {
+    expect read(`"cutoff": 30`, sites).points.map(point => point.name) == written
+  }
+}
+
+test "capitals, accents and other alphabets tell names apart" {
+  (a, b) = (each(Piece.all), each(Piece.all))
+  sites = [site(a.composed, 1, 1, 1), site(b.decomposed, 2, 1, 1)]
+  expect (problem(`"cutoff": 30`, sites) == "accepted") == (a != b)
+}
+
 // The point A, with more fields.
 fn site_with(fields: Str) -> Text {
   `{"name": "A", "x": 1, "y": 1, "z": 1, "travel_seconds": 30` + fields + "}"
@@ -105,6 +148,13 @@ test "a name in `after` has to be exact" {
   name = each("a", "A ", "", "Z")
   expect order_problem([[], ["A", name]])
     == "point \"B\" is after \"{name}\", but no point has that name"
+}
+
+test "`after` doesn't take another way of typing a name" {
+  (name, wanted) = each(("A ", "A"), ("\u{c5}", "A\u{30a}"), ("A\u{30a}", "\u{c5}"))
+  expect problem(`"cutoff": 30`, [site(name, 1, 1, 1), site("B", 2, 1, 1, [name])]) == "accepted"
+  expect problem(`"cutoff": 30`, [site(name, 1, 1, 1), site("B", 2, 1, 1, [wanted])])
+    == "point \"B\" is after \"{wanted}\", but no point has that name"
 }
 
 test "a circle is named without the points that only lead into it or out of it" {
