@@ -67,6 +67,9 @@
   ignorable, format or control. One between the number's digits makes the line an ordinary comment,
   as a space does. A line break inside a label is refused, as in any other line.
 - Two points can't share a name or a cell, and an unknown field in the plan is refused.
+- Names are compared without any Unicode white space at their ends, and in Unicode's form NFC. That
+  also equates the few signs that Unicode has twice, such as the Kelvin sign and K. The refusal names
+  the later point.
 - Any other mistake in a plan is reported before an unknown name in `after`, and the first unknown
   name before any circle. Of several circles just one is named, which may not be the shortest.
 - Times are whole seconds, below 2^32. The cutoff's lower bound and the two limits of 1,000 are there

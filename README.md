@@ -103,6 +103,10 @@ A JSON file, such as [example/plan.json](example/plan.json).
 | `loading_seconds` | 60 | What a trip takes besides the driving. |
 | `hours` | none | No loader sets out after this long. Without it, a run lasts until every point has opened and closed. |
 
+Two names are refused as the same if they differ only in spaces at either end, in whether an accented
+letter is one character or two, or in both. Capitals count, and names are shown as written. **Other
+lookalikes aren't caught,** such as a Latin and a Greek A, or a name with a zero-width mark in it.
+
 ## The least that a point must give
 Blasted rock that's left nearly undrawn packs tight, so a point can have a minimum.
 

@@ -1,5 +1,6 @@
 // The planner's loading points, travel times and cutoff, and the JSON file that they're read from.
 import json { Json }
+import unicode
 import ./cave { Spread }
 import ./grid { Grid, Position }
 import ./order { BadOrder, Order }
@@ -57,21 +58,25 @@ pub fn parse(text: Str, grid: Grid) -> Plan {
   plan = json.decode_strict<Plan>(text) catch e { fail BadPlan { message: "{e}" } }
   var names = Set<Text>(), positions = Set<Position>()
   for site in plan.points {
+    name = plain_name(site.name)
     position = site.position()
-    if names.has(site.name) { fail bad_site(site, "has the same name as another") }
+    if names.has(name) { fail bad_site(site, "has the same name as another") }
     if positions.has(position) { fail bad_site(site, "is in the same cell as another") }
     if not grid.shape.has(position) {
       fail bad_site(site, "is outside the grid, which is {grid.shape}")
     }
 
     if grid.at(position) is :solid { fail bad_site(site, "is in solid rock") }
-    names.add(site.name)
+    names.add(name)
     positions.add(position)
   }
 
   _ = Order(plan.points) catch e { fail bad_order(e, plan.points) }
   plan
 }
+
+// What tells one name from another. Capitals count here, unlike in `unicode.name_key`.
+fn plain_name(name: Str) -> Text { unicode.nfc(unicode.trim(name)) }
 
 fn bad_site(site: Site, problem: Str) -> BadPlan {
   BadPlan { message: "point \"{site.name}\" {problem}" }
