@@ -1,16 +1,13 @@
 # Notes
 
 ## Open questions about the spec
-- **Should `min_buckets` keep a point open below the cutoff?** The ticket for minimums says that loaders
-  keep coming until a point has given its minimum, and doesn't mention the cutoff. SPEC.md and rule 3
-  say that a point closes for good when its recent buckets average below it. Until the owner says
-  otherwise, the cutoff wins: the point closes, and its status reads `closed: below cutoff, 2 short`.
+None.
 
 ## Rules that must always hold
 1. Every block is either in the grid or in exactly one bucket.
 2. Solid rock never moves, and no block passes through it.
-3. A point closes when its recent buckets average below the cutoff, and a closed point is never
-   drawn from again.
+3. A point closes when its recent buckets average below the cutoff, even if it's under its minimum, and
+   a closed point is never drawn from again.
 4. Dispatch uses only the grades of buckets already drawn, and never looks into the rock.
 5. The comparison is fair and can be repeated: both rules start from the same cave, and the same
    files and seed give the same report.

@@ -89,6 +89,10 @@ and never split or reorder levels.
 **Nothing can check the levels of a grid without labels.** It gets a report even if it's upside
 down, lacks a level or has lost its blank lines.
 
+**Even labels can't reveal missing top levels,** since z counts from the bottom and a plan doesn't state
+the grid's size. So check the size in the report's heading. Without its levels above z=14, the example
+recovers 43.5% under Even, in place of 52.2%.
+
 ## The plan
 A JSON file, such as [example/plan.json](example/plan.json).
 
@@ -169,6 +173,11 @@ trapped under solid rock. If it reaches the top level, barren waste sinks in to 
 Even keeps a loader waiting rather than let a point pull ahead, and **under a time limit this can
 decide the comparison.** With 5 loaders and 4 hours, the example recovers 33% under Even and 41%
 under Richest. With 5 loaders and no time limit, both recover 50% over 100 seeds.
+
+Neither rule goes by travel times, and **under a time limit they can decide the comparison too.** The
+example's richest point is also its furthest. With its 2 loaders and 4 hours, Even wins on recovery in
+all of 100 seeds, by 17.9% to 15.3% overall. With every travel time at their average of 100 seconds,
+Richest wins all 100, by 19.0% to 18.4%.
 
 A million cells with 100 points take about 4 seconds and 90 MB. Ten million with 900 points take
 about a minute and a half and 800 MB. [NOTES.md](NOTES.md) has the finer rules.

@@ -1153,6 +1153,59 @@ test "a point can run dry under its minimum" with scenarios {
   })
 }
 
+test "the cutoff wins over a minimum, and an empty last bucket counts toward one" with scenarios {
+  blocks = "# w\n\n60 w\n\n60 40\n"
+  points = """
+    \{"name": "A", "x": 1, "y": 1, "z": 1, "travel_seconds": 30},
+    \{"name": "B", "x": 1, "y": 1, "z": 2, "travel_seconds": 30, "after": ["A"], "min_buckets": 1},
+    \{"name": "C", "x": 2, "y": 1, "z": 1, "travel_seconds": 30, "min_buckets": 5}
+    """
+  expected = """
+    Cave: 2 x 1 x 3 cells, with 3 blocks of ore
+    Plan: 3 points, 1 loader, cutoff 30.00% over 1 bucket, seed 1
+
+    Totals                   Even  Richest
+    Recovery               100.0%   100.0%
+    Dilution                25.0%    25.0%
+    Grade drawn             40.0%    40.0%
+    Ore blocks recovered        3        3
+    Ore blocks stranded         0        0
+    Waste blocks drawn          1        1
+    Buckets                     6        6
+    Time                  0:12:00  0:12:00
+    Loaders idle             0.0%     0.0%
+
+    So far   Even: recovery  dilution  Richest: recovery  dilution
+    0:03:00           66.7%      0.0%              66.7%      0.0%
+    0:06:00          100.0%      0.0%              66.7%     33.3%
+    0:09:00          100.0%     25.0%             100.0%     25.0%
+    0:12:00          100.0%     25.0%             100.0%     25.0%
+
+    Even, by point  Buckets  Ore  Waste  Grade   Opened  Finished  Status
+    A                     3    2      0  60.0%  0:00:00   0:10:00  closed: ran dry
+    B                     1    0      0      -  0:10:00   0:12:00  closed: ran dry
+    C                     2    1      1  20.0%  0:00:00   0:08:00  closed: below cutoff, 3 short
+
+    Richest, by point  Buckets  Ore  Waste  Grade   Opened  Finished  Status
+    A                        3    2      0  60.0%  0:00:00   0:10:00  closed: ran dry
+    B                        1    0      0      -  0:10:00   0:12:00  closed: ran dry
+    C                        2    1      1  20.0%  0:00:00   0:06:00  closed: below cutoff, 3 short
+
+    Cross section at y=1
+    z  Even: 0 stranded  Richest: 0 stranded
+    3  #·                #·
+    2  ▲·                ▲·
+    1  ▲▲                ▲▲
+    x  1                 1
+
+    █ stranded ore   · waste   # solid rock   ▲ loading point   (a blank is a void)
+
+    """
+  with_tool(() => {
+    expect run_in_order(blocks, `"recent_buckets": 1`, points) == CommandResult { stdout: expected }
+  })
+}
+
 test "a minimum goes by real buckets, and doesn't open a point early" with scenarios {
   blocks = "w w w\n\n60 40 50\n\n60 40 50\n\n60 40 50\n\n60 40 50\n\n60 40 50\n\n60 40 50\n\n60 40 50\n\n60 40 50\n"
   points = """

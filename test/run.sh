@@ -43,6 +43,22 @@ test "$(richest_with_minimums 10)" = '33 33 13 10 10 '
 test "$(richest_with_minimums 21)" = '24 24 21 21 21 '
 test "$(richest_with_minimums 30)" = '23 23 22 22 22 '
 
+# README.md warns that travel times can decide the comparison under a time limit.
+"$PROGRAM" "$example/cave.txt" four_hours --runs 100 > far_and_near
+grep -q '^Recovery, overall  *17.9%  *15.3%$' far_and_near
+grep -q '^Recovery, runs won  *100  *0$' far_and_near
+
+sed 's/"travel_seconds": [0-9]*/"travel_seconds": 100/' four_hours > equal_travel
+"$PROGRAM" "$example/cave.txt" equal_travel --runs 100 > equally_far
+grep -q '^Recovery, overall  *18.4%  *19.0%$' equally_far
+grep -q '^Recovery, runs won  *0  *100$' equally_far
+
+# README.md warns that only the heading gives away a grid that has lost its top levels.
+sed -n '/z=14$/,$p' "$example/cave.txt" > no_top
+"$PROGRAM" no_top "$example/plan.json" > shallow
+grep -q '^Cave: 33 x 5 x 14 cells' shallow
+grep -q '^Recovery  *43.5% ' shallow
+
 # README.md compares the second example with the same points, all open from the start.
 "$PROGRAM" "$example/retreat_cave.txt" "$example/retreat_plan.json" > in_order
 test "$(grep -c 'closed: below cutoff' in_order)" = 56
