@@ -135,12 +135,15 @@ fn richest(points: [Point], occupied: [Bool]) -> Int? {
   claim if result is some(at) { is_candidate(:richest, points, occupied, at) }
   claim leads(:richest, points, occupied, result, points.size)
 
-  var best: Int? = none
+  var best: Int? = none, most_short = 0
   for at, point in points {
     invariant if best is some(leader) {
       leader < at
         and is_candidate(:richest, points, occupied, leader)
         and not points[leader].buckets.is_empty()
+        and most_short == buckets_short(points[leader])
+    } else {
+      most_short == 0
     }
 
     invariant leads(:richest, points, occupied, best, at)
@@ -149,16 +152,19 @@ fn richest(points: [Point], occupied: [Bool]) -> Int? {
 
     // Nothing is known of a point until it has been tried, and it might be the richest.
     if point.buckets.is_empty() { return at }
-    if best is some(leader) and not is_shorter_or_richer(point, points[leader]) { continue }
+
+    // One under its minimum is drawn whatever its grade, so that its rock doesn't pack tight.
+    if point.limits.min_buckets - point.buckets.size > most_short {
+      most_short = point.shortfall()
+      best = at
+    }
+
+    if most_short > 0 { continue }
+    if best is some(leader) and not is_richer(point.recent, points[leader].recent) { continue }
     best = at
   }
 
   best
-}
-
-// A point under its minimum is drawn whatever its grade, so that its rock doesn't pack tight.
-fn is_shorter_or_richer(a: Point, b: Point) -> Bool {
-  a.shortfall() > b.shortfall() or (b.shortfall() == 0 and is_richer(a.recent, b.recent))
 }
 
 fn is_richer(a: Assay, b: Assay) -> Bool { i128(a.iron) * b.blocks > i128(b.iron) * a.blocks }
