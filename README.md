@@ -161,18 +161,24 @@ Under Even it takes 35 hours, with 28% dilution. With every point open from the 
 ## How it works
 Each block that's scooped leaves a void. A block falls into it from the level above, either from
 straight overhead or from one of that cell's four neighbors, and so the void rises. It stops if it's
-trapped under solid rock. If it reaches the top level, barren waste sinks in to fill it.
+trapped under solid rock. If it reaches the top level, barren waste sinks in to fill it. That waste
+never runs out, so a thin cap of waste can't understate dilution. A top level of solid rock keeps it out.
+
+A point is judged against the cutoff once it has given a full set of recent buckets, and an average
+that's exactly the cutoff keeps it open. A point that can't fill a bucket closes as dry.
 
 - **Even** sends a free loader to an open point with the lowest count. Each bucket adds one to its
   point's count, which starts at the lowest among the points already open, or at 0 if none is. So a
-  late point has no catching up to do.
+  late point has no catching up to do. A point that has closed isn't among those, even if its last
+  loader is still on the way back.
 - **Richest** chooses among the open points with free tunnels. It takes an untried point, or else the
   one that's the most buckets short of its minimum. If none is short, it takes the one whose recent
   buckets have the highest average. Ties go to the first in the plan, and all untried points tie.
 
-Even keeps a loader waiting rather than let a point pull ahead, and **under a time limit this can
-decide the comparison.** With 5 loaders and 4 hours, the example recovers 33% under Even and 41%
-under Richest. With 5 loaders and no time limit, both recover 50% over 100 seeds.
+If all the open points with the lowest count have loaders in their tunnels, Even keeps the next loader
+waiting rather than let another point pull ahead. **Under a time limit this can decide the
+comparison.** With 5 loaders and 4 hours, the example recovers 33% under Even and 41% under Richest.
+With 5 loaders and no time limit, both recover 50% over 100 seeds.
 
 Neither rule goes by travel times, and **under a time limit they can decide the comparison too.** The
 example's richest point is also its furthest. With its 2 loaders and 4 hours, Even wins on recovery in
