@@ -28,56 +28,18 @@ fn refusal(message: Str) -> CommandResult {
   CommandResult { exit_code: 2, stderr: "oredraw: {message}\n" }
 }
 
-const whole_report = """
-  Cave: 3 x 1 x 3 cells, with 7 blocks of ore
-  Plan: 2 points, 1 loader, cutoff 30.00% over 1 bucket, seed 1
+const reports: [(Str, Str)] = embed "end_to_end/reports/"
 
-  Totals                   Even  Richest
-  Recovery                42.9%    42.9%
-  Dilution                25.0%    25.0%
-  Grade drawn             42.5%    42.5%
-  Ore blocks recovered        3        3
-  Ore blocks stranded         4        4
-  Waste blocks drawn          1        1
-  Buckets                     5        5
-  Time                  0:13:00  0:13:00
-  Loaders idle             0.0%     0.0%
-
-  So far   Even: recovery  dilution  Richest: recovery  dilution
-  0:03:15           28.6%      0.0%              28.6%      0.0%
-  0:06:30           28.6%     33.3%              42.9%      0.0%
-  0:09:45           42.9%     25.0%              42.9%      0.0%
-  0:13:00           42.9%     25.0%              42.9%     25.0%
-
-  Even, by point  Buckets  Ore  Waste  Grade  Status
-  A                     2    1      1  25.0%  closed: below cutoff
-  B                     3    2      0  60.0%  closed: ran dry
-
-  Richest, by point  Buckets  Ore  Waste  Grade  Status
-  A                        2    1      1  25.0%  closed: below cutoff
-  B                        3    2      0  60.0%  closed: ran dry
-
-  Cross section at y=1
-  z  Even: 4 stranded  Richest: 4 stranded
-  3  ·#█               ·#█
-  2  · █               · █
-  1  ▲▲█               ▲▲█
-  x  1                 1
-
-  Cross section at x=1
-  z  Even: 1 stranded  Richest: 1 stranded
-  3  ·                 ·
-  2  ·                 ·
-  1  ▲                 ▲
-  y  1                 1
-
-  █ stranded ore   · waste   # solid rock   ▲ loading point   (a blank is a void)
-
-  """
+// A run that succeeds, and prints exactly what's in end_to_end/reports/NAME.txt.
+fn saved_report(name: Str) -> CommandResult {
+  (_, stdout) = reports.first_where(((file, _)) => file == "{name}.txt")
+    else panic("each name is that of a saved report")
+  CommandResult { stdout }
+}
 
 test "a whole report" with scenarios {
   with_tool(() => {
-    expect run_command("grid plan") == CommandResult { stdout: whole_report }
+    expect run_command("grid plan") == saved_report("two_columns")
   })
 }
 
@@ -90,66 +52,11 @@ const short_shift = """
   ]}
   """
 
-const short_shift_report = """
-  Cave: 3 x 2 x 3 cells, with 5 blocks of ore
-  Plan: 2 points, 1 loader, cutoff 30.00% over 1 bucket, time limit 0.10 h, seed 1
-
-  Totals                   Even  Richest
-  Recovery                40.0%    60.0%
-  Dilution                33.3%     0.0%
-  Grade drawn             36.7%    53.3%
-  Ore blocks recovered        2        3
-  Ore blocks stranded         3        2
-  Waste blocks drawn          1        0
-  Buckets                     3        3
-  Time                  0:07:00  0:08:00
-  Loaders idle             0.0%     0.0%
-
-  Over 2 seeds                  Even         Richest
-  Recovery, overall            40.0%           60.0%
-  Recovery, range     40.0% to 40.0%  60.0% to 60.0%
-  Recovery, runs won               0               2
-  Dilution, overall            33.3%            0.0%
-  Dilution, range     33.3% to 33.3%    0.0% to 0.0%
-  Dilution, runs won               0               2
-
-  So far   Even: recovery  dilution  Richest: recovery  dilution
-  0:02:00           20.0%      0.0%              20.0%      0.0%
-  0:04:00           40.0%      0.0%              40.0%      0.0%
-  0:06:00           40.0%     33.3%              60.0%      0.0%
-  0:08:00           40.0%     33.3%              60.0%      0.0%
-
-  Even, by point  Buckets  Ore  Waste  Grade  Status
-  A                     2    1      1  25.0%  closed: below cutoff
-  B                     1    1      0  60.0%  still open
-
-  Richest, by point  Buckets  Ore  Waste  Grade  Status
-  A                        1    1      0  40.0%  still open
-  B                        2    2      0  60.0%  still open
-
-  Cross section at y=2
-  z  Even: 3 stranded  Richest: 2 stranded
-  3  #··               #··
-  2  #█·               #·█
-  1  #▲▲               #▲▲
-  x  1                 1
-
-  Cross section at x=3
-  z  Even: 1 stranded  Richest: 1 stranded
-  3  #·                #·
-  2  #·                #█
-  1  #▲                #▲
-  y  1                 1
-
-  █ stranded ore   · waste   # solid rock   ▲ loading point   (a blank is a void)
-
-  """
-
 test "a whole report in which the rules differ" with scenarios {
   with_tool(() => {
     write_file("grid", "# # #\n# 60 50\n\n# # #\n# 60 w10\n\n# # #\n# 60 40\n")
     write_file("plan", short_shift)
-    expect run_command("grid plan --runs 2") == CommandResult { stdout: short_shift_report }
+    expect run_command("grid plan --runs 2") == saved_report("rules_differ")
   })
 }
 
@@ -387,47 +294,8 @@ test "w0, the poorest ore, true labels and names that differ in case are all val
     \{"name": "A", "x": 1, "y": 1, "z": 1, "travel_seconds": 30},
     \{"name": "a", "x": 2, "y": 1, "z": 1, "travel_seconds": 30}
     """
-  expected = """
-    Cave: 2 x 1 x 3 cells, with 4 blocks of ore
-    Plan: 2 points, 1 loader, cutoff 30.00% over 1 bucket, seed 1
-
-    Totals                   Even  Richest
-    Recovery               100.0%   100.0%
-    Dilution                20.0%    20.0%
-    Grade drawn             34.0%    34.0%
-    Ore blocks recovered        4        4
-    Ore blocks stranded         0        0
-    Waste blocks drawn          1        1
-    Buckets                     5        5
-    Time                  0:10:00  0:10:00
-    Loaders idle             0.0%     0.0%
-
-    So far   Even: recovery  dilution  Richest: recovery  dilution
-    0:02:30           50.0%      0.0%              50.0%      0.0%
-    0:05:00           75.0%      0.0%              75.0%      0.0%
-    0:07:30          100.0%      0.0%             100.0%      0.0%
-    0:10:00          100.0%     20.0%             100.0%     20.0%
-
-    Even, by point  Buckets  Ore  Waste  Grade  Status
-    A                     3    2      1  36.7%  closed: below cutoff
-    a                     2    2      0  30.0%  closed: below cutoff
-
-    Richest, by point  Buckets  Ore  Waste  Grade  Status
-    A                        3    2      1  36.7%  closed: below cutoff
-    a                        2    2      0  30.0%  closed: below cutoff
-
-    Cross section at y=1
-    z  Even: 0 stranded  Richest: 0 stranded
-    3  ··                ··
-    2  ··                ··
-    1  ▲▲                ▲▲
-    x  1                 1
-
-    █ stranded ore   · waste   # solid rock   ▲ loading point   (a blank is a void)
-
-    """
   with_tool(() => {
-    expect run_in_order(blocks, `"recent_buckets": 1`, points) == CommandResult { stdout: expected }
+    expect run_in_order(blocks, `"recent_buckets": 1`, points) == saved_report("valid_spellings")
   })
 }
 
@@ -461,48 +329,9 @@ test "a ring opens a pause after the one before it is finished" with scenarios {
     \{"name": "R1", "x": 1, "y": 1, "z": 1, "travel_seconds": 30},
     \{"name": "R2", "x": 2, "y": 1, "z": 1, "travel_seconds": 20, "after": ["R1"], "delay_seconds": 600}
     """
-  expected = """
-    Cave: 2 x 1 x 3 cells, with 4 blocks of ore
-    Plan: 2 points, 2 loaders, cutoff 30.00% over 1 bucket, seed 1
-
-    Totals                   Even  Richest
-    Recovery               100.0%   100.0%
-    Dilution                33.3%    33.3%
-    Grade drawn             35.0%    35.0%
-    Ore blocks recovered        4        4
-    Ore blocks stranded         0        0
-    Waste blocks drawn          2        2
-    Buckets                     6        6
-    Time                  0:21:00  0:21:00
-    Loaders idle            73.8%    73.8%
-
-    So far   Even: recovery  dilution  Richest: recovery  dilution
-    0:05:15           50.0%     33.3%              50.0%     33.3%
-    0:10:30           50.0%     33.3%              50.0%     33.3%
-    0:15:45           50.0%     33.3%              50.0%     33.3%
-    0:21:00          100.0%     33.3%             100.0%     33.3%
-
-    Even, by point  Buckets  Ore  Waste  Grade   Opened  Finished  Status
-    R1                    3    2      1  36.7%  0:00:00   0:06:00  closed: below cutoff
-    R2                    3    2      1  33.3%  0:16:00   0:21:00  closed: below cutoff
-
-    Richest, by point  Buckets  Ore  Waste  Grade   Opened  Finished  Status
-    R1                       3    2      1  36.7%  0:00:00   0:06:00  closed: below cutoff
-    R2                       3    2      1  33.3%  0:16:00   0:21:00  closed: below cutoff
-
-    Cross section at y=1
-    z  Even: 0 stranded  Richest: 0 stranded
-    3  ··                ··
-    2  ··                ··
-    1  ▲▲                ▲▲
-    x  1                 1
-
-    █ stranded ore   · waste   # solid rock   ▲ loading point   (a blank is a void)
-
-    """
   with_tool(() => {
     expect run_in_order(blocks, `"recent_buckets": 1, "loaders": 2`, points)
-      == CommandResult { stdout: expected }
+      == saved_report("ring_after_pause")
   })
 }
 
@@ -513,56 +342,9 @@ test "a late point doesn't hog the loader under Even" with scenarios {
     \{"name": "B", "x": 2, "y": 1, "z": 1, "travel_seconds": 30},
     \{"name": "C", "x": 3, "y": 1, "z": 1, "travel_seconds": 30, "after": ["B"]}
     """
-  expected = """
-    Cave: 3 x 1 x 9 cells, with 18 blocks of ore
-    Plan: 3 points, 1 loader, cutoff 30.00% over 2 buckets, time limit 0.36 h, seed 1
-
-    Totals                   Even  Richest
-    Recovery                55.6%    55.6%
-    Dilution                 9.1%     9.1%
-    Grade drawn             46.4%    50.9%
-    Ore blocks recovered       10       10
-    Ore blocks stranded         8        8
-    Waste blocks drawn          1        1
-    Buckets                    11       11
-    Time                  0:22:00  0:22:00
-    Loaders idle             0.0%     0.0%
-
-    So far   Even: recovery  dilution  Richest: recovery  dilution
-    0:05:30           16.7%      0.0%              16.7%      0.0%
-    0:11:00           27.8%     16.7%              33.3%      0.0%
-    0:16:30           44.4%     11.1%              50.0%      0.0%
-    0:22:00           55.6%      9.1%              55.6%      9.1%
-
-    Even, by point  Buckets  Ore  Waste  Grade   Opened  Finished  Status
-    A                     6    6      0  60.0%  0:00:00         -  still open
-    B                     3    2      1  26.7%  0:00:00   0:12:00  closed: below cutoff
-    C                     2    2      0  35.0%  0:12:00         -  still open
-
-    Richest, by point  Buckets  Ore  Waste  Grade   Opened  Finished  Status
-    A                        9    8      1  53.3%  0:00:00         -  still open
-    B                        2    2      0  40.0%  0:00:00         -  still open
-    C                        0    0      0      -        -         -  never opened
-
-    Cross section at y=1
-    z  Even: 8 stranded  Richest: 8 stranded
-    9  ···               ···
-    8  ···               ··█
-    7  ···               ··█
-    6  ··█               ··█
-    5  ··█               ··█
-    4  ··█               ··█
-    3  ··█               ··█
-    2  █·█               ··█
-    1  ▲▲▲               ▲▲▲
-    x  1                 1
-
-    █ stranded ore   · waste   # solid rock   ▲ loading point   (a blank is a void)
-
-    """
   with_tool(() => {
     expect run_in_order(blocks, `"recent_buckets": 2, "hours": 0.36`, points)
-      == CommandResult { stdout: expected }
+      == saved_report("late_point")
   })
 }
 
@@ -573,52 +355,9 @@ test "a point waits for the last of several that come later in the plan" with sc
     \{"name": "U1", "x": 1, "y": 1, "z": 3, "travel_seconds": 30},
     \{"name": "U2", "x": 2, "y": 1, "z": 3, "travel_seconds": 15, "after": [], "delay_seconds": 45}
     """
-  expected = """
-    Cave: 2 x 1 x 5 cells, with 7 blocks of ore
-    Plan: 3 points, 2 loaders, cutoff 30.00% over 1 bucket, seed 1
-
-    Totals                   Even  Richest
-    Recovery                71.4%    71.4%
-    Dilution                37.5%    37.5%
-    Grade drawn             36.3%    36.3%
-    Ore blocks recovered        5        5
-    Ore blocks stranded         2        2
-    Waste blocks drawn          3        3
-    Buckets                     8        8
-    Time                  0:15:00  0:15:00
-    Loaders idle            40.0%    40.0%
-
-    So far   Even: recovery  dilution  Richest: recovery  dilution
-    0:03:45           42.9%     25.0%              42.9%     25.0%
-    0:07:30           57.1%     33.3%              57.1%     33.3%
-    0:11:15           71.4%     28.6%              71.4%     28.6%
-    0:15:00           71.4%     37.5%              71.4%     37.5%
-
-    Even, by point  Buckets  Ore  Waste  Grade   Opened  Finished  Status
-    Low                   3    2      1  40.0%  0:06:00   0:15:00  closed: below cutoff
-    U1                    3    2      1  36.7%  0:00:00   0:06:00  closed: below cutoff
-    U2                    2    1      1  30.0%  0:00:45   0:04:00  closed: below cutoff
-
-    Richest, by point  Buckets  Ore  Waste  Grade   Opened  Finished  Status
-    Low                      3    2      1  40.0%  0:06:00   0:15:00  closed: below cutoff
-    U1                       3    2      1  36.7%  0:00:00   0:06:00  closed: below cutoff
-    U2                       2    1      1  30.0%  0:00:45   0:03:45  closed: below cutoff
-
-    Cross section at y=1
-    z  Even: 2 stranded  Richest: 2 stranded
-    5  ··                ··
-    4  ··                ··
-    3  ▲▲                ▲▲
-    2  ·█                ·█
-    1  ▲█                ▲█
-    x  1                 1
-
-    █ stranded ore   · waste   # solid rock   ▲ loading point   (a blank is a void)
-
-    """
   with_tool(() => {
     expect run_in_order(blocks, `"recent_buckets": 1, "loaders": 2`, points)
-      == CommandResult { stdout: expected }
+      == saved_report("last_of_several")
   })
 }
 
@@ -629,49 +368,9 @@ test "a point that's due just as the hours are up never opens" with scenarios {
     \{"name": "B", "x": 2, "y": 1, "z": 1, "travel_seconds": 30, "after": ["A"], "delay_seconds": 120},
     \{"name": "C", "x": 3, "y": 1, "z": 1, "travel_seconds": 30, "after": ["B"]}
     """
-  expected = """
-    Cave: 3 x 1 x 2 cells, with 3 blocks of ore
-    Plan: 3 points, 1 loader, cutoff 30.00% over 1 bucket, time limit 0.10 h, seed 1
-
-    Totals                   Even  Richest
-    Recovery                33.3%    33.3%
-    Dilution                50.0%    50.0%
-    Grade drawn             30.0%    30.0%
-    Ore blocks recovered        1        1
-    Ore blocks stranded         2        2
-    Waste blocks drawn          1        1
-    Buckets                     2        2
-    Time                  0:04:00  0:04:00
-    Loaders idle             0.0%     0.0%
-
-    So far   Even: recovery  dilution  Richest: recovery  dilution
-    0:01:00           33.3%      0.0%              33.3%      0.0%
-    0:02:00           33.3%      0.0%              33.3%      0.0%
-    0:03:00           33.3%     50.0%              33.3%     50.0%
-    0:04:00           33.3%     50.0%              33.3%     50.0%
-
-    Even, by point  Buckets  Ore  Waste  Grade   Opened  Finished  Status
-    A                     2    1      1  30.0%  0:00:00   0:04:00  closed: below cutoff
-    B                     0    0      0      -        -         -  never opened
-    C                     0    0      0      -        -         -  never opened
-
-    Richest, by point  Buckets  Ore  Waste  Grade   Opened  Finished  Status
-    A                        2    1      1  30.0%  0:00:00   0:04:00  closed: below cutoff
-    B                        0    0      0      -        -         -  never opened
-    C                        0    0      0      -        -         -  never opened
-
-    Cross section at y=1
-    z  Even: 2 stranded  Richest: 2 stranded
-    2  ···               ···
-    1  ▲▲▲               ▲▲▲
-    x  1                 1
-
-    █ stranded ore   · waste   # solid rock   ▲ loading point   (a blank is a void)
-
-    """
   with_tool(() => {
     expect run_in_order(blocks, `"recent_buckets": 1, "hours": 0.1`, points)
-      == CommandResult { stdout: expected }
+      == saved_report("due_as_hours_end")
   })
 }
 
@@ -682,49 +381,8 @@ test "a point whose rock was drawn away still opens, and runs dry" with scenario
     \{"name": "High", "x": 1, "y": 1, "z": 2, "travel_seconds": 10, "after": ["Low"]},
     \{"name": "Next", "x": 2, "y": 1, "z": 1, "travel_seconds": 30, "after": ["High"], "delay_seconds": 40}
     """
-  expected = """
-    Cave: 2 x 1 x 3 cells, with 3 blocks of ore
-    Plan: 3 points, 1 loader, cutoff 30.00% over 1 bucket, seed 1
-
-    Totals                   Even  Richest
-    Recovery               100.0%   100.0%
-    Dilution                25.0%    25.0%
-    Grade drawn             37.5%    37.5%
-    Ore blocks recovered        3        3
-    Ore blocks stranded         0        0
-    Waste blocks drawn          1        1
-    Buckets                     6        6
-    Time                  0:12:00  0:12:00
-    Loaders idle             5.6%     5.6%
-
-    So far   Even: recovery  dilution  Richest: recovery  dilution
-    0:03:00           66.7%      0.0%              66.7%      0.0%
-    0:06:00           66.7%      0.0%              66.7%      0.0%
-    0:09:00          100.0%      0.0%             100.0%      0.0%
-    0:12:00          100.0%     25.0%             100.0%     25.0%
-
-    Even, by point  Buckets  Ore  Waste  Grade   Opened  Finished  Status
-    Low                   3    2      0  55.0%  0:00:00   0:06:00  closed: ran dry
-    High                  1    0      0      -  0:06:00   0:07:20  closed: ran dry
-    Next                  2    1      1  20.0%  0:08:00   0:12:00  closed: below cutoff
-
-    Richest, by point  Buckets  Ore  Waste  Grade   Opened  Finished  Status
-    Low                      3    2      0  55.0%  0:00:00   0:06:00  closed: ran dry
-    High                     1    0      0      -  0:06:00   0:07:20  closed: ran dry
-    Next                     2    1      1  20.0%  0:08:00   0:12:00  closed: below cutoff
-
-    Cross section at y=1
-    z  Even: 0 stranded  Richest: 0 stranded
-    3  #·                #·
-    2  ▲·                ▲·
-    1  ▲▲                ▲▲
-    x  1                 1
-
-    █ stranded ore   · waste   # solid rock   ▲ loading point   (a blank is a void)
-
-    """
   with_tool(() => {
-    expect run_in_order(blocks, `"recent_buckets": 1`, points) == CommandResult { stdout: expected }
+    expect run_in_order(blocks, `"recent_buckets": 1`, points) == saved_report("rock_drawn_away")
   })
 }
 
@@ -733,52 +391,16 @@ test "a run in which no point opens takes no time" with scenarios {
   points = """
     \{"name": "A", "x": 1, "y": 1, "z": 1, "travel_seconds": 30, "delay_seconds": 7200}
     """
-  expected = """
-    Cave: 1 x 1 x 2 cells, with 1 block of ore
-    Plan: 1 point, 1 loader, cutoff 30.00% over 1 bucket, time limit 1.00 h, seed 1
-
-    Totals                   Even  Richest
-    Recovery                 0.0%     0.0%
-    Dilution                    -        -
-    Grade drawn                 -        -
-    Ore blocks recovered        0        0
-    Ore blocks stranded         1        1
-    Waste blocks drawn          0        0
-    Buckets                     0        0
-    Time                  0:00:00  0:00:00
-    Loaders idle                -        -
-
-    So far   Even: recovery  dilution  Richest: recovery  dilution
-    0:00:00            0.0%         -               0.0%         -
-    0:00:00            0.0%         -               0.0%         -
-    0:00:00            0.0%         -               0.0%         -
-    0:00:00            0.0%         -               0.0%         -
-
-    Even, by point  Buckets  Ore  Waste  Grade  Opened  Finished  Status
-    A                     0    0      0      -       -         -  never opened
-
-    Richest, by point  Buckets  Ore  Waste  Grade  Opened  Finished  Status
-    A                        0    0      0      -       -         -  never opened
-
-    Cross section at y=1
-    z  Even: 1 stranded  Richest: 1 stranded
-    2  ·                 ·
-    1  ▲                 ▲
-    x  1                 1
-
-    █ stranded ore   · waste   # solid rock   ▲ loading point   (a blank is a void)
-
-    """
   with_tool(() => {
     expect run_in_order(blocks, `"recent_buckets": 1, "hours": 1`, points)
-      == CommandResult { stdout: expected }
+      == saved_report("no_point_opens")
   })
 }
 
 test "an empty `after` and a delay of 0 change nothing" with scenarios {
   with_tool(() => {
     write_file("plan", two_points.replace(`"x"`, `"after": [], "delay_seconds": 0, "x"`))
-    expect run_command("grid plan") == CommandResult { stdout: whole_report }
+    expect run_command("grid plan") == saved_report("two_columns")
   })
 }
 
@@ -810,49 +432,8 @@ test "minimums of 0 and 1 that are met leave no mark on the report" with scenari
     \{"name": "B", "x": 2, "y": 1, "z": 1, "travel_seconds": 30},
     \{"name": "C", "x": 3, "y": 1, "z": 1, "travel_seconds": 30, "min_buckets": 1}
     """
-  expected = """
-    Cave: 3 x 1 x 3 cells, with 5 blocks of ore
-    Plan: 3 points, 1 loader, cutoff 30.00% over 1 bucket, seed 1
-
-    Totals                   Even  Richest
-    Recovery               100.0%   100.0%
-    Dilution                44.4%    44.4%
-    Grade drawn             30.6%    30.6%
-    Ore blocks recovered        5        5
-    Ore blocks stranded         0        0
-    Waste blocks drawn          4        4
-    Buckets                     9        9
-    Time                  0:18:00  0:18:00
-    Loaders idle             0.0%     0.0%
-
-    So far   Even: recovery  dilution  Richest: recovery  dilution
-    0:04:30           60.0%      0.0%              60.0%      0.0%
-    0:09:00           80.0%     20.0%              80.0%     20.0%
-    0:13:30          100.0%     28.6%             100.0%     28.6%
-    0:18:00          100.0%     44.4%             100.0%     44.4%
-
-    Even, by point  Buckets  Ore  Waste  Grade  Status
-    A                     3    2      1  26.7%  closed: below cutoff
-    B                     3    1      2  31.7%  closed: below cutoff
-    C                     3    2      1  33.3%  closed: below cutoff
-
-    Richest, by point  Buckets  Ore  Waste  Grade  Status
-    A                        3    2      1  26.7%  closed: below cutoff
-    B                        3    1      2  31.7%  closed: below cutoff
-    C                        3    2      1  33.3%  closed: below cutoff
-
-    Cross section at y=1
-    z  Even: 0 stranded  Richest: 0 stranded
-    3  ···               ···
-    2  ···               ···
-    1  ▲▲▲               ▲▲▲
-    x  1                 1
-
-    █ stranded ore   · waste   # solid rock   ▲ loading point   (a blank is a void)
-
-    """
   with_tool(() => {
-    expect run_in_order(blocks, `"recent_buckets": 1`, points) == CommandResult { stdout: expected }
+    expect run_in_order(blocks, `"recent_buckets": 1`, points) == saved_report("minimums_met")
   })
 }
 
@@ -880,52 +461,9 @@ test "Richest gives a poorer point its minimum, and no more" with scenarios {
     \{"name": "A", "x": 1, "y": 1, "z": 1, "travel_seconds": 30},
     \{"name": "B", "x": 2, "y": 1, "z": 1, "travel_seconds": 30, "min_buckets": 2}
     """
-  expected = """
-    Cave: 2 x 1 x 7 cells, with 12 blocks of ore
-    Plan: 2 points, 1 loader, cutoff 30.00% over 1 bucket, time limit 0.20 h, seed 1
-
-    Totals                   Even  Richest
-    Recovery                50.0%    50.0%
-    Dilution                 0.0%     0.0%
-    Grade drawn             50.0%    53.3%
-    Ore blocks recovered        6        6
-    Ore blocks stranded         6        6
-    Waste blocks drawn          0        0
-    Buckets                     6        6
-    Time                  0:12:00  0:12:00
-    Loaders idle             0.0%     0.0%
-
-    So far   Even: recovery  dilution  Richest: recovery  dilution
-    0:03:00           16.7%      0.0%              16.7%      0.0%
-    0:06:00           25.0%      0.0%              25.0%      0.0%
-    0:09:00           41.7%      0.0%              41.7%      0.0%
-    0:12:00           50.0%      0.0%              50.0%      0.0%
-
-    Even, by point  Buckets  Ore  Waste  Grade  Status
-    A                     3    3      0  60.0%  still open
-    B                     3    3      0  40.0%  still open
-
-    Richest, by point  Buckets  Ore  Waste  Grade  Status
-    A                        4    4      0  60.0%  still open
-    B                        2    2      0  40.0%  still open
-
-    Cross section at y=1
-    z  Even: 6 stranded  Richest: 6 stranded
-    7  ··                ··
-    6  ··                ··
-    5  ··                ··
-    4  ··                ·█
-    3  ██                ·█
-    2  ██                ██
-    1  ▲▲                ▲▲
-    x  1                 1
-
-    █ stranded ore   · waste   # solid rock   ▲ loading point   (a blank is a void)
-
-    """
   with_tool(() => {
     expect run_in_order(blocks, `"recent_buckets": 1, "hours": 0.2`, points)
-      == CommandResult { stdout: expected }
+      == saved_report("poorer_point_minimum")
   })
 }
 
@@ -936,54 +474,9 @@ test "Richest meets the last point's minimum while there's still time" with scen
     \{"name": "B", "x": 2, "y": 1, "z": 1, "travel_seconds": 30, "min_buckets": 2},
     \{"name": "C", "x": 3, "y": 1, "z": 1, "travel_seconds": 30, "min_buckets": 2}
     """
-  expected = """
-    Cave: 3 x 1 x 7 cells, with 18 blocks of ore
-    Plan: 3 points, 2 loaders, cutoff 30.00% over 1 bucket, time limit 0.10 h, seed 1
-
-    Totals                   Even  Richest
-    Recovery                33.3%    33.3%
-    Dilution                 0.0%     0.0%
-    Grade drawn             50.0%    50.0%
-    Ore blocks recovered        6        6
-    Ore blocks stranded        12       12
-    Waste blocks drawn          0        0
-    Buckets                     6        6
-    Time                  0:06:30  0:06:00
-    Loaders idle             7.7%     0.0%
-
-    So far   Even: recovery  dilution  Richest: recovery  dilution
-    0:01:37           11.1%      0.0%              11.1%      0.0%
-    0:03:15           22.2%      0.0%              22.2%      0.0%
-    0:04:52           27.8%      0.0%              33.3%      0.0%
-    0:06:30           33.3%      0.0%              33.3%      0.0%
-
-    Even, by point  Buckets  Ore  Waste  Grade  Status
-    A                     2    2      0  60.0%  still open
-    B                     2    2      0  40.0%  still open
-    C                     2    2      0  50.0%  still open
-
-    Richest, by point  Buckets  Ore  Waste  Grade  Status
-    A                        2    2      0  60.0%  still open
-    B                        2    2      0  40.0%  still open
-    C                        2    2      0  50.0%  still open
-
-    Cross section at y=1
-    z  Even: 12 stranded  Richest: 12 stranded
-    7  ···                ···
-    6  ···                ···
-    5  ···                ···
-    4  ███                ███
-    3  ███                ███
-    2  ███                ███
-    1  ▲▲▲                ▲▲▲
-    x  1                  1
-
-    █ stranded ore   · waste   # solid rock   ▲ loading point   (a blank is a void)
-
-    """
   with_tool(() => {
     expect run_in_order(blocks, `"recent_buckets": 1, "loaders": 2, "hours": 0.1`, points)
-      == CommandResult { stdout: expected }
+      == saved_report("last_point_minimum")
   })
 }
 
@@ -994,54 +487,9 @@ test "Richest tries every point before it goes to the one that's furthest short"
     \{"name": "B", "x": 2, "y": 1, "z": 1, "travel_seconds": 30, "min_buckets": 6},
     \{"name": "C", "x": 3, "y": 1, "z": 1, "travel_seconds": 30}
     """
-  expected = """
-    Cave: 3 x 1 x 7 cells, with 18 blocks of ore
-    Plan: 3 points, 1 loader, cutoff 30.00% over 1 bucket, time limit 0.20 h, seed 1
-
-    Totals                   Even  Richest
-    Recovery                33.3%    33.3%
-    Dilution                 0.0%     0.0%
-    Grade drawn             50.0%    48.3%
-    Ore blocks recovered        6        6
-    Ore blocks stranded        12       12
-    Waste blocks drawn          0        0
-    Buckets                     6        6
-    Time                  0:12:00  0:12:00
-    Loaders idle             0.0%     0.0%
-
-    So far   Even: recovery  dilution  Richest: recovery  dilution
-    0:03:00           11.1%      0.0%              11.1%      0.0%
-    0:06:00           16.7%      0.0%              16.7%      0.0%
-    0:09:00           27.8%      0.0%              27.8%      0.0%
-    0:12:00           33.3%      0.0%              33.3%      0.0%
-
-    Even, by point  Buckets  Ore  Waste  Grade  Status
-    A                     2    2      0  60.0%  still open, 2 short
-    B                     2    2      0  40.0%  still open, 4 short
-    C                     2    2      0  50.0%  still open
-
-    Richest, by point  Buckets  Ore  Waste  Grade  Status
-    A                        2    2      0  60.0%  still open, 2 short
-    B                        3    3      0  40.0%  still open, 3 short
-    C                        1    1      0  50.0%  still open
-
-    Cross section at y=1
-    z  Even: 12 stranded  Richest: 12 stranded
-    7  ···                ···
-    6  ···                ···
-    5  ···                ··█
-    4  ███                █·█
-    3  ███                ███
-    2  ███                ███
-    1  ▲▲▲                ▲▲▲
-    x  1                  1
-
-    █ stranded ore   · waste   # solid rock   ▲ loading point   (a blank is a void)
-
-    """
   with_tool(() => {
     expect run_in_order(blocks, `"recent_buckets": 1, "hours": 0.2`, points)
-      == CommandResult { stdout: expected }
+      == saved_report("untried_before_short")
   })
 }
 
@@ -1052,53 +500,9 @@ test "equal shortfalls go in the plan's order, and minimums don't extend its hou
     \{"name": "B", "x": 2, "y": 1, "z": 1, "travel_seconds": 30, "min_buckets": 4},
     \{"name": "C", "x": 3, "y": 1, "z": 1, "travel_seconds": 30, "min_buckets": 3}
     """
-  expected = """
-    Cave: 3 x 1 x 6 cells, with 15 blocks of ore
-    Plan: 3 points, 1 loader, cutoff 30.00% over 1 bucket, time limit 0.20 h, seed 1
-
-    Totals                   Even  Richest
-    Recovery                40.0%    40.0%
-    Dilution                 0.0%     0.0%
-    Grade drawn             50.0%    46.7%
-    Ore blocks recovered        6        6
-    Ore blocks stranded         9        9
-    Waste blocks drawn          0        0
-    Buckets                     6        6
-    Time                  0:12:00  0:12:00
-    Loaders idle             0.0%     0.0%
-
-    So far   Even: recovery  dilution  Richest: recovery  dilution
-    0:03:00           13.3%      0.0%              13.3%      0.0%
-    0:06:00           20.0%      0.0%              20.0%      0.0%
-    0:09:00           33.3%      0.0%              33.3%      0.0%
-    0:12:00           40.0%      0.0%              40.0%      0.0%
-
-    Even, by point  Buckets  Ore  Waste  Grade  Status
-    A                     2    2      0  60.0%  still open
-    B                     2    2      0  40.0%  still open, 2 short
-    C                     2    2      0  50.0%  still open, 1 short
-
-    Richest, by point  Buckets  Ore  Waste  Grade  Status
-    A                        1    1      0  60.0%  still open
-    B                        3    3      0  40.0%  still open, 1 short
-    C                        2    2      0  50.0%  still open, 1 short
-
-    Cross section at y=1
-    z  Even: 9 stranded  Richest: 9 stranded
-    6  ···               ···
-    5  ···               ···
-    4  ···               █··
-    3  ███               █·█
-    2  ███               ███
-    1  ▲▲▲               ▲▲▲
-    x  1                 1
-
-    █ stranded ore   · waste   # solid rock   ▲ loading point   (a blank is a void)
-
-    """
   with_tool(() => {
     expect run_in_order(blocks, `"recent_buckets": 1, "hours": 0.2`, points)
-      == CommandResult { stdout: expected }
+      == saved_report("equal_shortfalls")
   })
 }
 
@@ -1108,48 +512,8 @@ test "a point can run dry under its minimum" with scenarios {
     \{"name": "A", "x": 1, "y": 1, "z": 1, "travel_seconds": 30, "min_buckets": 4},
     \{"name": "B", "x": 2, "y": 1, "z": 1, "travel_seconds": 30, "min_buckets": 2}
     """
-  expected = """
-    Cave: 2 x 1 x 4 cells, with 5 blocks of ore
-    Plan: 2 points, 1 loader, cutoff 30.00% over 1 bucket, seed 1
-
-    Totals                   Even  Richest
-    Recovery               100.0%   100.0%
-    Dilution                16.7%    16.7%
-    Grade drawn             43.3%    43.3%
-    Ore blocks recovered        5        5
-    Ore blocks stranded         0        0
-    Waste blocks drawn          1        1
-    Buckets                     7        7
-    Time                  0:14:00  0:14:00
-    Loaders idle             0.0%     0.0%
-
-    So far   Even: recovery  dilution  Richest: recovery  dilution
-    0:03:30           40.0%      0.0%              40.0%      0.0%
-    0:07:00           80.0%      0.0%              60.0%      0.0%
-    0:10:30          100.0%      0.0%             100.0%      0.0%
-    0:14:00          100.0%     16.7%             100.0%     16.7%
-
-    Even, by point  Buckets  Ore  Waste  Grade  Status
-    A                     3    2      0  40.0%  closed: ran dry, 1 short
-    B                     4    3      1  45.0%  closed: below cutoff
-
-    Richest, by point  Buckets  Ore  Waste  Grade  Status
-    A                        3    2      0  40.0%  closed: ran dry, 1 short
-    B                        4    3      1  45.0%  closed: below cutoff
-
-    Cross section at y=1
-    z  Even: 0 stranded  Richest: 0 stranded
-    4  ··                ··
-    3  #·                #·
-    2   ·                 ·
-    1  ▲▲                ▲▲
-    x  1                 1
-
-    █ stranded ore   · waste   # solid rock   ▲ loading point   (a blank is a void)
-
-    """
   with_tool(() => {
-    expect run_in_order(blocks, `"recent_buckets": 1`, points) == CommandResult { stdout: expected }
+    expect run_in_order(blocks, `"recent_buckets": 1`, points) == saved_report("dry_under_minimum")
   })
 }
 
@@ -1160,49 +524,9 @@ test "the cutoff wins over a minimum, and an empty last bucket counts toward one
     \{"name": "B", "x": 1, "y": 1, "z": 2, "travel_seconds": 30, "after": ["A"], "min_buckets": 1},
     \{"name": "C", "x": 2, "y": 1, "z": 1, "travel_seconds": 30, "min_buckets": 5}
     """
-  expected = """
-    Cave: 2 x 1 x 3 cells, with 3 blocks of ore
-    Plan: 3 points, 1 loader, cutoff 30.00% over 1 bucket, seed 1
-
-    Totals                   Even  Richest
-    Recovery               100.0%   100.0%
-    Dilution                25.0%    25.0%
-    Grade drawn             40.0%    40.0%
-    Ore blocks recovered        3        3
-    Ore blocks stranded         0        0
-    Waste blocks drawn          1        1
-    Buckets                     6        6
-    Time                  0:12:00  0:12:00
-    Loaders idle             0.0%     0.0%
-
-    So far   Even: recovery  dilution  Richest: recovery  dilution
-    0:03:00           66.7%      0.0%              66.7%      0.0%
-    0:06:00          100.0%      0.0%              66.7%     33.3%
-    0:09:00          100.0%     25.0%             100.0%     25.0%
-    0:12:00          100.0%     25.0%             100.0%     25.0%
-
-    Even, by point  Buckets  Ore  Waste  Grade   Opened  Finished  Status
-    A                     3    2      0  60.0%  0:00:00   0:10:00  closed: ran dry
-    B                     1    0      0      -  0:10:00   0:12:00  closed: ran dry
-    C                     2    1      1  20.0%  0:00:00   0:08:00  closed: below cutoff, 3 short
-
-    Richest, by point  Buckets  Ore  Waste  Grade   Opened  Finished  Status
-    A                        3    2      0  60.0%  0:00:00   0:10:00  closed: ran dry
-    B                        1    0      0      -  0:10:00   0:12:00  closed: ran dry
-    C                        2    1      1  20.0%  0:00:00   0:06:00  closed: below cutoff, 3 short
-
-    Cross section at y=1
-    z  Even: 0 stranded  Richest: 0 stranded
-    3  #·                #·
-    2  ▲·                ▲·
-    1  ▲▲                ▲▲
-    x  1                 1
-
-    █ stranded ore   · waste   # solid rock   ▲ loading point   (a blank is a void)
-
-    """
   with_tool(() => {
-    expect run_in_order(blocks, `"recent_buckets": 1`, points) == CommandResult { stdout: expected }
+    expect run_in_order(blocks, `"recent_buckets": 1`, points)
+      == saved_report("cutoff_over_minimum")
   })
 }
 
@@ -1213,56 +537,9 @@ test "a minimum goes by real buckets, and doesn't open a point early" with scena
     \{"name": "B", "x": 2, "y": 1, "z": 1, "travel_seconds": 30, "min_buckets": 3, "delay_seconds": 480},
     \{"name": "C", "x": 3, "y": 1, "z": 1, "travel_seconds": 30, "min_buckets": 1200, "after": ["B"]}
     """
-  expected = """
-    Cave: 3 x 1 x 9 cells, with 24 blocks of ore
-    Plan: 3 points, 1 loader, cutoff 30.00% over 1 bucket, time limit 0.30 h, seed 1
-
-    Totals                   Even  Richest
-    Recovery                37.5%    37.5%
-    Dilution                 0.0%     0.0%
-    Grade drawn             55.6%    53.3%
-    Ore blocks recovered        9        9
-    Ore blocks stranded        15       15
-    Waste blocks drawn          0        0
-    Buckets                     9        9
-    Time                  0:18:00  0:18:00
-    Loaders idle             0.0%     0.0%
-
-    So far   Even: recovery  dilution  Richest: recovery  dilution
-    0:04:30           12.5%      0.0%              12.5%      0.0%
-    0:09:00           20.8%      0.0%              20.8%      0.0%
-    0:13:30           29.2%      0.0%              29.2%      0.0%
-    0:18:00           37.5%      0.0%              37.5%      0.0%
-
-    Even, by point  Buckets  Ore  Waste  Grade   Opened  Finished  Status
-    A                     7    7      0  60.0%  0:00:00         -  still open
-    B                     2    2      0  40.0%  0:08:00         -  still open, 1 short
-    C                     0    0      0      -        -         -  never opened, 1,200 short
-
-    Richest, by point  Buckets  Ore  Waste  Grade   Opened  Finished  Status
-    A                        6    6      0  60.0%  0:00:00         -  still open
-    B                        3    3      0  40.0%  0:08:00         -  still open
-    C                        0    0      0      -        -         -  never opened, 1,200 short
-
-    Cross section at y=1
-    z  Even: 15 stranded  Richest: 15 stranded
-    9  ···                ···
-    8  ··█                ··█
-    7  ··█                ··█
-    6  ·██                ··█
-    5  ·██                ·██
-    4  ·██                ·██
-    3  ·██                ·██
-    2  ·██                ███
-    1  ▲▲▲                ▲▲▲
-    x  1                  1
-
-    █ stranded ore   · waste   # solid rock   ▲ loading point   (a blank is a void)
-
-    """
   with_tool(() => {
     expect run_in_order(blocks, `"recent_buckets": 1, "hours": 0.3`, points)
-      == CommandResult { stdout: expected }
+      == saved_report("late_point_minimum")
   })
 }
 
@@ -1273,54 +550,9 @@ test "a loader doesn't wait for the tunnel of a point that's under its minimum" 
     \{"name": "B", "x": 2, "y": 1, "z": 1, "travel_seconds": 30, "min_buckets": 4},
     \{"name": "C", "x": 3, "y": 1, "z": 1, "travel_seconds": 30}
     """
-  expected = """
-    Cave: 3 x 1 x 7 cells, with 18 blocks of ore
-    Plan: 3 points, 2 loaders, cutoff 30.00% over 1 bucket, time limit 0.20 h, seed 1
-
-    Totals                   Even  Richest
-    Recovery                66.7%    66.7%
-    Dilution                 0.0%     0.0%
-    Grade drawn             50.0%    50.8%
-    Ore blocks recovered       12       12
-    Ore blocks stranded         6        6
-    Waste blocks drawn          0        0
-    Buckets                    12       12
-    Time                  0:12:30  0:12:00
-    Loaders idle             4.0%     0.0%
-
-    So far   Even: recovery  dilution  Richest: recovery  dilution
-    0:03:07           22.2%      0.0%              22.2%      0.0%
-    0:06:15           33.3%      0.0%              33.3%      0.0%
-    0:09:22           55.6%      0.0%              55.6%      0.0%
-    0:12:30           66.7%      0.0%              66.7%      0.0%
-
-    Even, by point  Buckets  Ore  Waste  Grade  Status
-    A                     4    4      0  50.0%  still open
-    B                     4    4      0  40.0%  still open
-    C                     4    4      0  60.0%  still open
-
-    Richest, by point  Buckets  Ore  Waste  Grade  Status
-    A                        3    3      0  50.0%  still open
-    B                        4    4      0  40.0%  still open
-    C                        5    5      0  60.0%  still open
-
-    Cross section at y=1
-    z  Even: 6 stranded  Richest: 6 stranded
-    7  ···               ···
-    6  ···               ···
-    5  ···               ···
-    4  ···               ···
-    3  ···               █··
-    2  ███               ██·
-    1  ▲▲▲               ▲▲▲
-    x  1                 1
-
-    █ stranded ore   · waste   # solid rock   ▲ loading point   (a blank is a void)
-
-    """
   with_tool(() => {
     expect run_in_order(blocks, `"recent_buckets": 1, "hours": 0.2, "loaders": 2`, points)
-      == CommandResult { stdout: expected }
+      == saved_report("busy_under_minimum")
   })
 }
 

@@ -1,0 +1,41 @@
+Cave: 3 x 1 x 6 cells, with 15 blocks of ore
+Plan: 3 points, 1 loader, cutoff 30.00% over 1 bucket, time limit 0.20 h, seed 1
+
+Totals                   Even  Richest
+Recovery                40.0%    40.0%
+Dilution                 0.0%     0.0%
+Grade drawn             50.0%    46.7%
+Ore blocks recovered        6        6
+Ore blocks stranded         9        9
+Waste blocks drawn          0        0
+Buckets                     6        6
+Time                  0:12:00  0:12:00
+Loaders idle             0.0%     0.0%
+
+So far   Even: recovery  dilution  Richest: recovery  dilution
+0:03:00           13.3%      0.0%              13.3%      0.0%
+0:06:00           20.0%      0.0%              20.0%      0.0%
+0:09:00           33.3%      0.0%              33.3%      0.0%
+0:12:00           40.0%      0.0%              40.0%      0.0%
+
+Even, by point  Buckets  Ore  Waste  Grade  Status
+A                     2    2      0  60.0%  still open
+B                     2    2      0  40.0%  still open, 2 short
+C                     2    2      0  50.0%  still open, 1 short
+
+Richest, by point  Buckets  Ore  Waste  Grade  Status
+A                        1    1      0  60.0%  still open
+B                        3    3      0  40.0%  still open, 1 short
+C                        2    2      0  50.0%  still open, 1 short
+
+Cross section at y=1
+z  Even: 9 stranded  Richest: 9 stranded
+6  ···               ···
+5  ···               ···
+4  ···               █··
+3  ███               █·█
+2  ███               ███
+1  ▲▲▲               ▲▲▲
+x  1                 1
+
+█ stranded ore   · waste   # solid rock   ▲ loading point   (a blank is a void)
