@@ -1,27 +1,56 @@
 // These tests run the real main on a simulated machine.
-import json
-import server/scenarios { CommandResult, run_command, write_file }
+import json { Json }
+import server/scenarios { CommandResult, run_command }
 
-// With no spread, each point drains its own column, so the reports can be worked out by hand. A
-// closes on the waste in its column and strands the ore over it, and B runs dry. The third has
-// none.
-const columns = """
-  50  #   30
+// A grid, and the fields of a plan. A field that's none is left out of the plan's file. These types
+// are apart from the program's own, so that a test can leave a field out or give it a bad value.
+//
+// With no spread and one block to a bucket, each point drains its own column, and a run can be
+// worked out by hand.
+data Mine {
+  grid: Text = "",
+  points: List<Point>,
+  cutoff: Int = 30,
+  recent_buckets: Int = 1,
+  bucket_blocks: Int = 1,
+  spread: Int = 0,
+  loaders: Int? = none,
+  loading_seconds: Int? = none,
+  hours: plan.Hours? = none,
+}
 
-  w10 60  30
+Mine is Json { skip grid }
 
-  40  60  30
-  """
+data Point is Json {
+  name: Text,
+  x: Int,
+  y: Int = 1,
+  z: Int = 1,
+  travel_seconds: Int = 30,
+  after: List<Text>? = none,
+  delay_seconds: Int? = none,
+  min_buckets: Int? = none,
+}
 
-const two_points = """
-  \{"cutoff": 30, "recent_buckets": 1, "bucket_blocks": 1, "spread": 0, "points": [
-    \{"name": "A", "x": 1, "y": 1, "z": 1, "travel_seconds": 30},
-    \{"name": "B", "x": 2, "y": 1, "z": 1, "travel_seconds": 60}
-  ]}
-  """
+// Runs main on a new machine, which has these two files as "grid" and "plan".
+fn run_on_files(grid: Str, plan: Str, arguments: Str) -> CommandResult {
+  var ended: CommandResult? = none
+  scenarios.run(main, autostart: false, files: [("grid", grid), ("plan", plan)], () => {
+    ended = run_command(arguments)
+  })
 
-fn with_tool(scene: fn()) {
-  scenarios.run(main, autostart: false, files: [("grid", columns), ("plan", two_points)], scene)
+  ended else panic("the scene runs the command")
+}
+
+fn Mine.run(self, options: Str = "") -> CommandResult {
+  run_on_files(@grid, json.encode(self), "grid plan {options}")
+}
+
+// A closes on the waste in its column and strands the ore over it, and B runs dry. The third column
+// has no point.
+const two_columns = Mine {
+  grid: "50  #   30\n\nw10 60  30\n\n40  60  30",
+  points: [Point { name: "A", x: 1 }, Point { name: "B", x: 2, travel_seconds: 60 }],
 }
 
 fn refusal(message: Str) -> CommandResult {
@@ -37,129 +66,90 @@ fn saved_report(name: Str) -> CommandResult {
   CommandResult { stdout }
 }
 
-test "a whole report" with scenarios {
-  with_tool(() => {
-    expect run_command("grid plan") == saved_report("two_columns")
-  })
-}
+test "a whole report" with scenarios { expect two_columns.run() == saved_report("two_columns") }
 
 // With time for three trips, Even goes to A, B and A, and Richest goes to A, B and B. So the rules
 // differ in every table, and A's three coordinates differ too.
-const short_shift = """
-  \{"cutoff": 30, "recent_buckets": 1, "bucket_blocks": 1, "spread": 0, "hours": 0.1, "points": [
-    \{"name": "A", "x": 3, "y": 2, "z": 1, "travel_seconds": 30},
-    \{"name": "B", "x": 2, "y": 2, "z": 1, "travel_seconds": 60}
-  ]}
-  """
-
 test "a whole report in which the rules differ" with scenarios {
-  with_tool(() => {
-    write_file("grid", "# # #\n# 60 50\n\n# # #\n# 60 w10\n\n# # #\n# 60 40\n")
-    write_file("plan", short_shift)
-    expect run_command("grid plan --runs 2") == saved_report("rules_differ")
-  })
+  mine = Mine {
+    grid: "# # #\n# 60 50\n\n# # #\n# 60 w10\n\n# # #\n# 60 40\n",
+    points: [Point { name: "A", x: 3, y: 2 }, Point { name: "B", x: 2, y: 2, travel_seconds: 60 }],
+    hours: 0.1,
+  }
+
+  expect mine.run("--runs 2") == saved_report("rules_differ")
 }
 
 test "the planner can choose the cross sections" with scenarios {
-  with_tool(() => {
-    report = run_command("grid plan --section z=2 --section x=3").stdout
-    expect report.lines().filter(line => line.starts_with("Cross"))
-      == ["Cross section at z=2", "Cross section at x=3"]
-    expect run_command("grid plan --section y=2")
-      == refusal("--section y=2 is outside the grid, which is 3 x 1 x 3")
-    expect run_command("grid plan --section top").stderr.contains("must be x=N, y=N or z=N")
-  })
+  report = two_columns.run("--section z=2 --section x=3").stdout
+  expect report.lines().filter(line => line.starts_with("Cross"))
+    == ["Cross section at z=2", "Cross section at x=3"]
+  expect two_columns.run("--section y=2")
+    == refusal("--section y=2 is outside the grid, which is 3 x 1 x 3")
+  expect two_columns.run("--section top").stderr.contains("must be x=N, y=N or z=N")
 }
 
 test "any seed can start a series of runs" with scenarios {
-  with_tool(() => {
-    seed = each(Int.min_value(), 0, Int.max_value())
-    report = run_command("grid plan --runs 3 --seed {seed}").stdout.words().list().join(" ")
-    expect report.contains("Over 3 seeds Even Richest Recovery, overall 42.9% 42.9%")
-    expect run_command("grid plan --runs 0").exit_code == 2
-  })
+  seed = each(Int.min_value(), 0, Int.max_value())
+  report = two_columns.run("--runs 3 --seed {seed}").stdout.words().list().join(" ")
+  expect report.contains("Over 3 seeds Even Richest Recovery, overall 42.9% 42.9%")
+  expect two_columns.run("--runs 0").exit_code == 2
 }
 
 test "a cave with no ore has no recovery" with scenarios {
-  with_tool(() => {
-    write_file("grid", "w w")
-    report = run_command("grid plan").stdout.words().list().join(" ")
-    expect report.contains("Recovery - - Dilution 100.0% 100.0%")
-  })
+  report = Mine { ..two_columns, grid: "w w" }.run().stdout.words().list().join(" ")
+  expect report.contains("Recovery - - Dilution 100.0% 100.0%")
 }
 
 test "a time limit leaves points open" with scenarios {
-  with_tool(() => {
-    write_file("plan", two_points.replace(`"spread"`, `"hours": 0.01, "spread"`))
-    report = run_command("grid plan").stdout.words().list().join(" ")
-    expect report.contains("time limit 0.01 h")
-    expect report.contains("A 1 1 0 40.0% still open B 0 0 0 - still open")
-  })
+  report = Mine { ..two_columns, hours: 0.01 }.run().stdout.words().list().join(" ")
+  expect report.contains("time limit 0.01 h")
+  expect report.contains("A 1 1 0 40.0% still open B 0 0 0 - still open")
 }
 
 // A's two trips take 4 minutes, and B's three take 9, which is the whole run.
 test "loaders are idle for the time that they don't spend on trips" with scenarios {
   (loaders, idle) = each((2, "27.8%"), (3, "51.9%"), (Int.max_value(), "100.0%"))
-  with_tool(() => {
-    write_file("plan", two_points.replace(`"spread"`, "\"loaders\": {loaders}, \"spread\""))
-    expect rows_of(run_command("grid plan").stdout, "Loaders idle") == [[idle, idle]]
-  })
+  expect rows_of(Mine { ..two_columns, loaders }.run().stdout, "Loaders idle") == [[idle, idle]]
 }
 
 test "the longest trips leave no idle time, and instant ones have no share" with scenarios {
-  (seconds, idle) = each((u32.max_value(), "0.0%"), (u32(0), "-"))
-  site = plan.Site { name: "A", x: 1, y: 1, z: 1, travel_seconds: seconds }
-  with_tool(() => {
-    write_file("plan", json.encode(Plan { points: [site], cutoff: 30, loading_seconds: seconds }))
-    expect rows_of(run_command("grid plan").stdout, "Loaders idle") == [[idle, idle]]
-  })
+  (seconds, idle) = each((4_294_967_295, "0.0%"), (0, "-"))
+  mine = Mine {
+    grid: two_columns.grid,
+    points: [Point { name: "A", x: 1, travel_seconds: seconds }],
+    recent_buckets: 5,
+    bucket_blocks: 4,
+    spread: 40,
+    loading_seconds: seconds,
+  }
+
+  expect rows_of(mine.run().stdout, "Loaders idle") == [[idle, idle]]
 }
 
 test "a mistake in a file is reported with the file's name" with scenarios {
-  with_tool(() => {
-    expect run_command("lost plan") == refusal("lost: no such file or folder")
-    expect run_command("grid lost") == refusal("lost: no such file or folder")
-    write_file("grid", "w #")
-    expect run_command("grid plan") == refusal(`plan: point "B" is in solid rock`)
-    write_file("grid", "w w\nw\n")
-    expect run_command("grid plan")
-      == refusal("grid: line 2: this row has 1 block, but the first has 2")
-  })
+  expect run_on_files(two_columns.grid, json.encode(two_columns), each("lost plan", "grid lost"))
+    == refusal("lost: no such file or folder")
+  expect Mine { ..two_columns, grid: "w #" }.run() == refusal(`plan: point "B" is in solid rock`)
+  expect Mine { ..two_columns, grid: "w w\nw\n" }.run()
+    == refusal("grid: line 2: this row has 1 block, but the first has 2")
 }
 
 test "a grid whose lines end in a lone CR is refused, and not taken for one row" with scenarios {
-  with_tool(() => {
-    write_file("grid", "60 60\r\r60 60\r")
-    expect run_command("grid plan")
-      == refusal("grid: line 1: this line has to end with LF or CR LF")
-  })
+  expect Mine { ..two_columns, grid: "60 60\r\r60 60\r" }.run()
+    == refusal("grid: line 1: this line has to end with LF or CR LF")
 }
 
-const one_point = """
-  \{"cutoff": 30, "recent_buckets": 1, "bucket_blocks": 1, "spread": 0, "points": [
-    \{"name": "A", "x": 1, "y": 1, "z": 1, "travel_seconds": 30}
-  ]}
-  """
-
-fn run_on_grid(text: Str) -> CommandResult {
-  write_file("grid", text)
-  write_file("plan", one_point)
-  run_command("grid plan --section y=1")
-}
+fn one_point(grid: Str) -> Mine { Mine { grid, points: [Point { name: "A", x: 1 }] } }
 
 test "ore with no iron is refused" with scenarios {
-  with_tool(() => {
-    expect run_on_grid("w w\n\n50 0.00\n\n60 0\n")
-      == refusal(`grid: line 3: "0.00" is ore with no iron: write w for barren waste`)
-  })
+  expect one_point("w w\n\n50 0.00\n\n60 0\n").run()
+    == refusal(`grid: line 3: "0.00" is ore with no iron: write w for barren waste`)
 }
 
 test "a label between two rows of one level is refused" with scenarios {
-  with_tool(() => {
-    expect run_on_grid("// z=2\n50 50\n// z=1\n60 60\n") == refusal(
-      "grid: line 3: this label is inside a level: levels need a blank line between them"
-    )
-  })
+  expect one_point("// z=2\n50 50\n// z=1\n60 60\n").run()
+    == refusal("grid: line 3: this label is inside a level: levels need a blank line between them")
 }
 
 test "a label that names another level is refused" with scenarios {
@@ -169,11 +159,9 @@ test "a label that names another level is refused" with scenarios {
     ("// z=3\r\nw w\r\n\r\n50 50\r\n\r\n\t//z = 2 \r\n60 60\r\n", 6, 1),
     ("50 50\n\n// z=99999999999999999999999\n60 60\n", 3, 1),
   )
-  with_tool(() => {
-    expect run_on_grid(text) == refusal(
-      "grid: line {line}: this label's level is really z={z}: levels are listed from the top down"
-    )
-  })
+  expect one_point(text).run() == refusal(
+    "grid: line {line}: this label's level is really z={z}: levels are listed from the top down"
+  )
 }
 
 test "a label with a capital Z or invisible marks is checked like any other" with scenarios {
@@ -181,18 +169,14 @@ test "a label with a capital Z or invisible marks is checked like any other" wit
     ("\u{feff}// z=3\nw w\n\n\u{feff}// z=1\n60 60\n\n\u{feff}// z=2\n50 50\n", 4),
     ("// A small panel\n//\u{200b} Z=1\u{a0}\n60 60\n\nw w\n", 2),
   )
-  with_tool(() => {
-    expect run_on_grid(text) == refusal(
-      "grid: line {line}: this label's level is really z=2: levels are listed from the top down"
-    )
-  })
+  expect one_point(text).run() == refusal(
+    "grid: line {line}: this label's level is really z=2: levels are listed from the top down"
+  )
 }
 
 test "a label after the last row is refused" with scenarios {
-  with_tool(() => {
-    expect run_on_grid("50 50\n\n60 60\n\n// z=1\n")
-      == refusal("grid: line 5: no level follows this label")
-  })
+  expect one_point("50 50\n\n60 60\n\n// z=1\n").run()
+    == refusal("grid: line 5: no level follows this label")
 }
 
 test "correct labels and ordinary comments don't change the report" with scenarios {
@@ -203,17 +187,18 @@ test "correct labels and ordinary comments don't change the report" with scenari
       "50 50\n40 40\n\n60 60\n# #\n",
     ),
   )
-  with_tool(() => {
-    expect run_on_grid(labeled) == CommandResult { stdout: run_on_grid(bare).stdout }
-  })
+  expect one_point(labeled).run() == CommandResult { stdout: one_point(bare).run().stdout }
 }
 
 // Eight levels of 7 x 3 blocks, richer toward one end. Chance and the rule both matter here.
-fn wide_grid() -> Text { "{"40 45 50 w10 55 60 65\n".repeat(3)}\n".repeat(8) }
-
-fn wide_plan(xs: [Int]) -> Text {
-  sites = xs.map(x => plan.Site { name: "Drift{x}", x, y: 2, z: 1, travel_seconds: u32(10 * x) })
-  json.encode(Plan { points: sites, cutoff: 30, recent_buckets: 3, bucket_blocks: 2 })
+fn wide_mine(xs: [Int]) -> Mine {
+  Mine {
+    grid: "{"40 45 50 w10 55 60 65\n".repeat(3)}\n".repeat(8),
+    points: xs.map(x => Point { name: "Drift{x}", x, y: 2, travel_seconds: 10 * x }),
+    recent_buckets: 3,
+    bucket_blocks: 2,
+    spread: 40,
+  }
 }
 
 // The words after the label, on each line that starts with it.
@@ -226,215 +211,200 @@ fn total(rows: [List<Text>], column: Size) -> Int {
 }
 
 test "every part of the report agrees with its own rule's totals" with scenarios {
-  with_tool(() => {
-    write_file("grid", wide_grid())
-    write_file("plan", wide_plan([2, 4, 6]))
-    levels = List.filled_by(8, i => "--section z={i + 1}").join(" ")
-    report = run_command("grid plan --seed 3 {levels}").stdout
-    recovered = rows_of(report, "Ore blocks recovered")
-    stranded = rows_of(report, "Ore blocks stranded")
+  levels = List.filled_by(8, i => "--section z={i + 1}").join(" ")
+  report = wide_mine([2, 4, 6]).run("--seed 3 {levels}").stdout
+  recovered = rows_of(report, "Ore blocks recovered")
+  stranded = rows_of(report, "Ore blocks stranded")
 
-    // If the rules tied, as they do on some seeds, one's figures could stand in for the other's.
-    expect total(recovered, 0) != total(recovered, 1)
-    for rule in 0..2 {
-      expect total(recovered, rule) + total(stranded, rule) == 6 * 3 * 8
-      points = rows_of(report, "Drift")[3 * rule..3 * rule + 3]
-      expect total(points, 1) == total(rows_of(report, "Buckets"), rule)
-      expect total(points, 2) == total(recovered, rule)
-      expect total(points, 3) == total(rows_of(report, "Waste blocks drawn"), rule)
-      expect total(rows_of(report, "y  "), 1 + 3 * rule) == total(stranded, rule)
-      at_the_end = report.split_text("\n\n").list()[2].lines()[4].words().list()
-      expect at_the_end[1 + 2 * rule] == rows_of(report, "Recovery")[0][rule]
-      expect at_the_end[2 + 2 * rule] == rows_of(report, "Dilution")[0][rule]
-    }
-  })
+  // If the rules tied, as they do on some seeds, one's figures could stand in for the other's.
+  expect total(recovered, 0) != total(recovered, 1)
+  for rule in 0..2 {
+    expect total(recovered, rule) + total(stranded, rule) == 6 * 3 * 8
+    points = rows_of(report, "Drift")[3 * rule..3 * rule + 3]
+    expect total(points, 1) == total(rows_of(report, "Buckets"), rule)
+    expect total(points, 2) == total(recovered, rule)
+    expect total(points, 3) == total(rows_of(report, "Waste blocks drawn"), rule)
+    expect total(rows_of(report, "y  "), 1 + 3 * rule) == total(stranded, rule)
+    at_the_end = report.split_text("\n\n").list()[2].lines()[4].words().list()
+    expect at_the_end[1 + 2 * rule] == rows_of(report, "Recovery")[0][rule]
+    expect at_the_end[2 + 2 * rule] == rows_of(report, "Dilution")[0][rule]
+  }
 }
 
 test "both rules get the same luck, so with one point they tie on every seed" with scenarios {
-  with_tool(() => {
-    write_file("grid", wide_grid())
-    write_file("plan", wide_plan([6]))
-    report = run_command("grid plan --runs 20 --seed {each(-5, 1, 77)}").stdout
-    for label in ["Recovery ", "Dilution ", "Grade drawn", "Buckets", "Time"] {
-      row = rows_of(report, label)[0]
-      expect row[0] == row[1]
-    }
+  report = wide_mine([6]).run("--runs 20 --seed {each(-5, 1, 77)}").stdout
+  for label in ["Recovery ", "Dilution ", "Grade drawn", "Buckets", "Time"] {
+    row = rows_of(report, label)[0]
+    expect row[0] == row[1]
+  }
 
-    expect rows_of(report, "Recovery, runs won") == [["0", "0"]]
-    expect rows_of(report, "Dilution, runs won") == [["0", "0"]]
+  expect rows_of(report, "Recovery, runs won") == [["0", "0"]]
+  expect rows_of(report, "Dilution, runs won") == [["0", "0"]]
 
-    // The seeds differ from each other, so the ties aren't for want of chance.
-    range = rows_of(report, "Recovery, range")[0]
-    expect range[0] != range[2]
-  })
-}
-
-// With no spread and one block to a bucket, a run can be worked out by hand.
-fn run_in_order(grid: Str, settings: Str, points: Str, options: Str = "") -> CommandResult {
-  usual = `"cutoff": 30, "bucket_blocks": 1, "spread": 0`
-  write_file("grid", grid)
-  write_file("plan", "\{{usual}, {settings}, \"points\": [{points}]}")
-  run_command("grid plan --section y=1 {options}")
+  // The seeds differ from each other, so the ties aren't for want of chance.
+  range = rows_of(report, "Recovery, range")[0]
+  expect range[0] != range[2]
 }
 
 test "two points that would show the same name are refused" with scenarios {
-  points = """
-    \{"name": "\u{c5}", "x": 1, "y": 1, "z": 1, "travel_seconds": 30},
-    \{"name": "A\u{30a} ", "x": 2, "y": 1, "z": 1, "travel_seconds": 30}
-    """
-  with_tool(() => {
-    expect run_in_order("w w\n\n60 60\n", `"recent_buckets": 1`, points)
-      == refusal("plan: point \"A\u{30a} \" has the same name as another")
-  })
+  mine = Mine {
+    grid: "w w\n\n60 60\n",
+    points: [Point { name: "\u{c5}", x: 1 }, Point { name: "A\u{30a} ", x: 2 }],
+  }
+
+  expect mine.run() == refusal("plan: point \"A\u{30a} \" has the same name as another")
 }
 
 test "w0, the poorest ore, true labels and names that differ in case are all valid" with scenarios {
-  blocks = "// Z=3\nw0 w\n\n\u{feff}// z=2\u{a0}\n50 0.01\n\n// z=-1\n60 60\n"
-  points = """
-    \{"name": "A", "x": 1, "y": 1, "z": 1, "travel_seconds": 30},
-    \{"name": "a", "x": 2, "y": 1, "z": 1, "travel_seconds": 30}
-    """
-  with_tool(() => {
-    expect run_in_order(blocks, `"recent_buckets": 1`, points) == saved_report("valid_spellings")
-  })
+  mine = Mine {
+    grid: "// Z=3\nw0 w\n\n\u{feff}// z=2\u{a0}\n50 0.01\n\n// z=-1\n60 60\n",
+    points: [Point { name: "A", x: 1 }, Point { name: "a", x: 2 }],
+  }
+
+  expect mine.run("--section y=1") == saved_report("valid_spellings")
 }
 
 test "an unknown name in `after` is refused" with scenarios {
-  points = """
-    \{"name": "North", "x": 1, "y": 1, "z": 1, "travel_seconds": 30},
-    \{"name": "South", "x": 2, "y": 1, "z": 1, "travel_seconds": 30, "after": ["Nroth"]}
-    """
-  with_tool(() => {
-    expect run_in_order("w w\n\n60 60\n", `"recent_buckets": 1`, points)
-      == refusal(`plan: point "South" is after "Nroth", but no point has that name`)
-  })
+  mine = Mine {
+    grid: "w w\n\n60 60\n",
+    points: [Point { name: "North", x: 1 }, Point { name: "South", x: 2, after: ["Nroth"] }],
+  }
+
+  expect mine.run() == refusal(`plan: point "South" is after "Nroth", but no point has that name`)
 }
 
 test "points that wait in a circle are refused" with scenarios {
-  points = """
-    \{"name": "East", "x": 1, "y": 1, "z": 1, "travel_seconds": 30},
-    \{"name": "West", "x": 2, "y": 1, "z": 1, "travel_seconds": 30, "after": ["North"]},
-    \{"name": "North", "x": 3, "y": 1, "z": 1, "travel_seconds": 30, "after": ["East", "South"]},
-    \{"name": "South", "x": 4, "y": 1, "z": 1, "travel_seconds": 30, "after": ["North"]}
-    """
-  with_tool(() => {
-    expect run_in_order("w w w w\n\n60 60 60 60\n", `"recent_buckets": 1`, points)
-      == refusal(`plan: points wait in a circle: "North" after "South" after "North"`)
-  })
+  mine = Mine {
+    grid: "w w w w\n\n60 60 60 60\n",
+    points: [
+      Point { name: "East", x: 1 },
+      Point { name: "West", x: 2, after: ["North"] },
+      Point { name: "North", x: 3, after: ["East", "South"] },
+      Point { name: "South", x: 4, after: ["North"] },
+    ],
+  }
+
+  expect mine.run() == refusal(`plan: points wait in a circle: "North" after "South" after "North"`)
 }
 
 test "a ring opens a pause after the one before it is finished" with scenarios {
-  blocks = "w w\n\n50 40\n\n60 60\n"
-  points = """
-    \{"name": "R1", "x": 1, "y": 1, "z": 1, "travel_seconds": 30},
-    \{"name": "R2", "x": 2, "y": 1, "z": 1, "travel_seconds": 20, "after": ["R1"], "delay_seconds": 600}
-    """
-  with_tool(() => {
-    expect run_in_order(blocks, `"recent_buckets": 1, "loaders": 2`, points)
-      == saved_report("ring_after_pause")
-  })
+  mine = Mine {
+    grid: "w w\n\n50 40\n\n60 60\n",
+    points: [
+      Point { name: "R1", x: 1 },
+      Point { name: "R2", x: 2, travel_seconds: 20, after: ["R1"], delay_seconds: 600 },
+    ],
+    loaders: 2,
+  }
+
+  expect mine.run("--section y=1") == saved_report("ring_after_pause")
 }
 
 test "a late point doesn't hog the loader under Even" with scenarios {
-  blocks = "w w w\n\n60 w 50\n\n60 w 50\n\n60 w 50\n\n60 w 50\n\n60 w 50\n\n60 w 50\n\n60 40 50\n\n60 40 20\n"
-  points = """
-    \{"name": "A", "x": 1, "y": 1, "z": 1, "travel_seconds": 30},
-    \{"name": "B", "x": 2, "y": 1, "z": 1, "travel_seconds": 30},
-    \{"name": "C", "x": 3, "y": 1, "z": 1, "travel_seconds": 30, "after": ["B"]}
-    """
-  with_tool(() => {
-    expect run_in_order(blocks, `"recent_buckets": 2, "hours": 0.36`, points)
-      == saved_report("late_point")
-  })
+  mine = Mine {
+    grid: "w w w\n" + "\n60 w 50\n".repeat(6) + "\n60 40 50\n\n60 40 20\n",
+    points: [
+      Point { name: "A", x: 1 },
+      Point { name: "B", x: 2 },
+      Point { name: "C", x: 3, after: ["B"] },
+    ],
+    recent_buckets: 2,
+    hours: 0.36,
+  }
+
+  expect mine.run("--section y=1") == saved_report("late_point")
 }
 
 test "a point waits for the last of several that come later in the plan" with scenarios {
-  blocks = "w w\n\n50 w\n\n60 60\n\n55 45\n\n65 45\n"
-  points = """
-    \{"name": "Low", "x": 1, "y": 1, "z": 1, "travel_seconds": 60, "after": ["U1", "U2", "U1"]},
-    \{"name": "U1", "x": 1, "y": 1, "z": 3, "travel_seconds": 30},
-    \{"name": "U2", "x": 2, "y": 1, "z": 3, "travel_seconds": 15, "after": [], "delay_seconds": 45}
-    """
-  with_tool(() => {
-    expect run_in_order(blocks, `"recent_buckets": 1, "loaders": 2`, points)
-      == saved_report("last_of_several")
-  })
+  mine = Mine {
+    grid: "w w\n\n50 w\n\n60 60\n\n55 45\n\n65 45\n",
+    points: [
+      Point { name: "Low", x: 1, travel_seconds: 60, after: ["U1", "U2", "U1"] },
+      Point { name: "U1", x: 1, z: 3 },
+      Point { name: "U2", x: 2, z: 3, travel_seconds: 15, after: [], delay_seconds: 45 },
+    ],
+    loaders: 2,
+  }
+
+  expect mine.run("--section y=1") == saved_report("last_of_several")
 }
 
 test "a point that's due just as the hours are up never opens" with scenarios {
-  blocks = "w w w\n\n60 60 60\n"
-  points = """
-    \{"name": "A", "x": 1, "y": 1, "z": 1, "travel_seconds": 30},
-    \{"name": "B", "x": 2, "y": 1, "z": 1, "travel_seconds": 30, "after": ["A"], "delay_seconds": 120},
-    \{"name": "C", "x": 3, "y": 1, "z": 1, "travel_seconds": 30, "after": ["B"]}
-    """
-  with_tool(() => {
-    expect run_in_order(blocks, `"recent_buckets": 1, "hours": 0.1`, points)
-      == saved_report("due_as_hours_end")
-  })
+  mine = Mine {
+    grid: "w w w\n\n60 60 60\n",
+    points: [
+      Point { name: "A", x: 1 },
+      Point { name: "B", x: 2, after: ["A"], delay_seconds: 120 },
+      Point { name: "C", x: 3, after: ["B"] },
+    ],
+    hours: 0.1,
+  }
+
+  expect mine.run("--section y=1") == saved_report("due_as_hours_end")
 }
 
 test "a point whose rock was drawn away still opens, and runs dry" with scenarios {
-  blocks = "# w\n\n50 w\n\n60 40\n"
-  points = """
-    \{"name": "Low", "x": 1, "y": 1, "z": 1, "travel_seconds": 30},
-    \{"name": "High", "x": 1, "y": 1, "z": 2, "travel_seconds": 10, "after": ["Low"]},
-    \{"name": "Next", "x": 2, "y": 1, "z": 1, "travel_seconds": 30, "after": ["High"], "delay_seconds": 40}
-    """
-  with_tool(() => {
-    expect run_in_order(blocks, `"recent_buckets": 1`, points) == saved_report("rock_drawn_away")
-  })
+  mine = Mine {
+    grid: "# w\n\n50 w\n\n60 40\n",
+    points: [
+      Point { name: "Low", x: 1 },
+      Point { name: "High", x: 1, z: 2, travel_seconds: 10, after: ["Low"] },
+      Point { name: "Next", x: 2, after: ["High"], delay_seconds: 40 },
+    ],
+  }
+
+  expect mine.run("--section y=1") == saved_report("rock_drawn_away")
 }
 
 test "a run in which no point opens takes no time" with scenarios {
-  blocks = "w\n\n60\n"
-  points = """
-    \{"name": "A", "x": 1, "y": 1, "z": 1, "travel_seconds": 30, "delay_seconds": 7200}
-    """
-  with_tool(() => {
-    expect run_in_order(blocks, `"recent_buckets": 1, "hours": 1`, points)
-      == saved_report("no_point_opens")
-  })
+  mine = Mine {
+    grid: "w\n\n60\n",
+    points: [Point { name: "A", x: 1, delay_seconds: 7200 }],
+    hours: 1,
+  }
+
+  expect mine.run("--section y=1") == saved_report("no_point_opens")
 }
 
 test "an empty `after` and a delay of 0 change nothing" with scenarios {
-  with_tool(() => {
-    write_file("plan", two_points.replace(`"x"`, `"after": [], "delay_seconds": 0, "x"`))
-    expect run_command("grid plan") == saved_report("two_columns")
-  })
+  points = two_columns.points.map(point => Point { ..point, after: [], delay_seconds: 0 })
+  expect Mine { ..two_columns, points }.run() == saved_report("two_columns")
 }
 
 // There's time for two trips. If B didn't wait, each point would get one, and all the ore be drawn.
 test "a series follows the order under each rule" with scenarios {
-  points = """
-    \{"name": "A", "x": 1, "y": 1, "z": 1, "travel_seconds": 60},
-    \{"name": "B", "x": 2, "y": 1, "z": 1, "travel_seconds": 60, "after": ["A"]}
-    """
-  with_tool(() => {
-    report = run_in_order("60 60", `"recent_buckets": 1, "hours": 0.1`, points, "--runs 3").stdout
-    expect rows_of(report, "Recovery, overall") == [["50.0%", "50.0%"]]
-  })
+  mine = Mine {
+    grid: "60 60",
+    points: [
+      Point { name: "A", x: 1, travel_seconds: 60 },
+      Point { name: "B", x: 2, travel_seconds: 60, after: ["A"] },
+    ],
+    hours: 0.1,
+  }
+
+  report = mine.run("--section y=1 --runs 3").stdout
+  expect rows_of(report, "Recovery, overall") == [["50.0%", "50.0%"]]
 }
 
 test "a negative minimum is refused" with scenarios {
-  points = `{"name": "A", "x": 1, "y": 1, "z": 1, "travel_seconds": 30, "min_buckets": -1}`
-  with_tool(() => {
-    refused = run_in_order("w\n\n60\n", `"recent_buckets": 1`, points)
-    expect refused.exit_code == 2 and refused.stdout == ""
-    expect refused.stderr.contains("min_buckets")
-  })
+  mine = Mine { grid: "w\n\n60\n", points: [Point { name: "A", x: 1, min_buckets: -1 }] }
+
+  refused = mine.run()
+  expect refused.exit_code == 2 and refused.stdout == ""
+  expect refused.stderr.contains("min_buckets")
 }
 
 test "minimums of 0 and 1 that are met leave no mark on the report" with scenarios {
-  blocks = "w w w\n\n40 w35 50\n\n40 60 50\n"
-  points = """
-    \{"name": "A", "x": 1, "y": 1, "z": 1, "travel_seconds": 30, "min_buckets": 0},
-    \{"name": "B", "x": 2, "y": 1, "z": 1, "travel_seconds": 30},
-    \{"name": "C", "x": 3, "y": 1, "z": 1, "travel_seconds": 30, "min_buckets": 1}
-    """
-  with_tool(() => {
-    expect run_in_order(blocks, `"recent_buckets": 1`, points) == saved_report("minimums_met")
-  })
+  mine = Mine {
+    grid: "w w w\n\n40 w35 50\n\n40 60 50\n",
+    points: [
+      Point { name: "A", x: 1, min_buckets: 0 },
+      Point { name: "B", x: 2 },
+      Point { name: "C", x: 3, min_buckets: 1 },
+    ],
+  }
+
+  expect mine.run("--section y=1") == saved_report("minimums_met")
 }
 
 // A closes on its second bucket, and B's third is empty.
@@ -445,144 +415,142 @@ test "a point under its minimum still closes, and says how far short it fell" wi
     (4, ", 2 short", ", 1 short"),
     (4_294_967_295, ", 4,294,967,293 short", ", 4,294,967,292 short"),
   )
-  with_tool(() => {
-    write_file("plan", two_points.replace(`"x"`, "\"min_buckets\": {minimum}, \"x\""))
-    report = run_command("grid plan").stdout
-    for rule in 0..2 {
-      expect rows_of(report, "A ")[rule].join(" ") == "2 1 1 25.0% closed: below cutoff{poor}"
-      expect rows_of(report, "B ")[rule].join(" ") == "3 2 0 60.0% closed: ran dry{dry}"
-    }
-  })
+  points = two_columns.points.map(point => Point { ..point, min_buckets: minimum })
+  report = Mine { ..two_columns, points }.run().stdout
+  for rule in 0..2 {
+    expect rows_of(report, "A ")[rule].join(" ") == "2 1 1 25.0% closed: below cutoff{poor}"
+    expect rows_of(report, "B ")[rule].join(" ") == "3 2 0 60.0% closed: ran dry{dry}"
+  }
 }
 
 test "Richest gives a poorer point its minimum, and no more" with scenarios {
-  blocks = "w w\n\n60 40\n\n60 40\n\n60 40\n\n60 40\n\n60 40\n\n60 40\n"
-  points = """
-    \{"name": "A", "x": 1, "y": 1, "z": 1, "travel_seconds": 30},
-    \{"name": "B", "x": 2, "y": 1, "z": 1, "travel_seconds": 30, "min_buckets": 2}
-    """
-  with_tool(() => {
-    expect run_in_order(blocks, `"recent_buckets": 1, "hours": 0.2`, points)
-      == saved_report("poorer_point_minimum")
-  })
+  mine = Mine {
+    grid: "w w\n" + "\n60 40\n".repeat(6),
+    points: [Point { name: "A", x: 1 }, Point { name: "B", x: 2, min_buckets: 2 }],
+    hours: 0.2,
+  }
+
+  expect mine.run("--section y=1") == saved_report("poorer_point_minimum")
 }
 
 test "Richest meets the last point's minimum while there's still time" with scenarios {
-  blocks = "w w w\n\n60 40 50\n\n60 40 50\n\n60 40 50\n\n60 40 50\n\n60 40 50\n\n60 40 50\n"
-  points = """
-    \{"name": "A", "x": 1, "y": 1, "z": 1, "travel_seconds": 30, "min_buckets": 2},
-    \{"name": "B", "x": 2, "y": 1, "z": 1, "travel_seconds": 30, "min_buckets": 2},
-    \{"name": "C", "x": 3, "y": 1, "z": 1, "travel_seconds": 30, "min_buckets": 2}
-    """
-  with_tool(() => {
-    expect run_in_order(blocks, `"recent_buckets": 1, "loaders": 2, "hours": 0.1`, points)
-      == saved_report("last_point_minimum")
-  })
+  mine = Mine {
+    grid: "w w w\n" + "\n60 40 50\n".repeat(6),
+    points: [
+      Point { name: "A", x: 1, min_buckets: 2 },
+      Point { name: "B", x: 2, min_buckets: 2 },
+      Point { name: "C", x: 3, min_buckets: 2 },
+    ],
+    loaders: 2,
+    hours: 0.1,
+  }
+
+  expect mine.run("--section y=1") == saved_report("last_point_minimum")
 }
 
 test "Richest tries every point before it goes to the one that's furthest short" with scenarios {
-  blocks = "w w w\n\n60 40 50\n\n60 40 50\n\n60 40 50\n\n60 40 50\n\n60 40 50\n\n60 40 50\n"
-  points = """
-    \{"name": "A", "x": 1, "y": 1, "z": 1, "travel_seconds": 30, "min_buckets": 4},
-    \{"name": "B", "x": 2, "y": 1, "z": 1, "travel_seconds": 30, "min_buckets": 6},
-    \{"name": "C", "x": 3, "y": 1, "z": 1, "travel_seconds": 30}
-    """
-  with_tool(() => {
-    expect run_in_order(blocks, `"recent_buckets": 1, "hours": 0.2`, points)
-      == saved_report("untried_before_short")
-  })
+  mine = Mine {
+    grid: "w w w\n" + "\n60 40 50\n".repeat(6),
+    points: [
+      Point { name: "A", x: 1, min_buckets: 4 },
+      Point { name: "B", x: 2, min_buckets: 6 },
+      Point { name: "C", x: 3 },
+    ],
+    hours: 0.2,
+  }
+
+  expect mine.run("--section y=1") == saved_report("untried_before_short")
 }
 
 test "equal shortfalls go in the plan's order, and minimums don't extend its hours" with scenarios {
-  blocks = "w w w\n\n60 40 50\n\n60 40 50\n\n60 40 50\n\n60 40 50\n\n60 40 50\n"
-  points = """
-    \{"name": "A", "x": 1, "y": 1, "z": 1, "travel_seconds": 30},
-    \{"name": "B", "x": 2, "y": 1, "z": 1, "travel_seconds": 30, "min_buckets": 4},
-    \{"name": "C", "x": 3, "y": 1, "z": 1, "travel_seconds": 30, "min_buckets": 3}
-    """
-  with_tool(() => {
-    expect run_in_order(blocks, `"recent_buckets": 1, "hours": 0.2`, points)
-      == saved_report("equal_shortfalls")
-  })
+  mine = Mine {
+    grid: "w w w\n" + "\n60 40 50\n".repeat(5),
+    points: [
+      Point { name: "A", x: 1 },
+      Point { name: "B", x: 2, min_buckets: 4 },
+      Point { name: "C", x: 3, min_buckets: 3 },
+    ],
+    hours: 0.2,
+  }
+
+  expect mine.run("--section y=1") == saved_report("equal_shortfalls")
 }
 
 test "a point can run dry under its minimum" with scenarios {
-  blocks = "w w\n\n# 60\n\n40 60\n\n40 60\n"
-  points = """
-    \{"name": "A", "x": 1, "y": 1, "z": 1, "travel_seconds": 30, "min_buckets": 4},
-    \{"name": "B", "x": 2, "y": 1, "z": 1, "travel_seconds": 30, "min_buckets": 2}
-    """
-  with_tool(() => {
-    expect run_in_order(blocks, `"recent_buckets": 1`, points) == saved_report("dry_under_minimum")
-  })
+  mine = Mine {
+    grid: "w w\n\n# 60\n\n40 60\n\n40 60\n",
+    points: [Point { name: "A", x: 1, min_buckets: 4 }, Point { name: "B", x: 2, min_buckets: 2 }],
+  }
+
+  expect mine.run("--section y=1") == saved_report("dry_under_minimum")
 }
 
 test "the cutoff wins over a minimum, and an empty last bucket counts toward one" with scenarios {
-  blocks = "# w\n\n60 w\n\n60 40\n"
-  points = """
-    \{"name": "A", "x": 1, "y": 1, "z": 1, "travel_seconds": 30},
-    \{"name": "B", "x": 1, "y": 1, "z": 2, "travel_seconds": 30, "after": ["A"], "min_buckets": 1},
-    \{"name": "C", "x": 2, "y": 1, "z": 1, "travel_seconds": 30, "min_buckets": 5}
-    """
-  with_tool(() => {
-    expect run_in_order(blocks, `"recent_buckets": 1`, points)
-      == saved_report("cutoff_over_minimum")
-  })
+  mine = Mine {
+    grid: "# w\n\n60 w\n\n60 40\n",
+    points: [
+      Point { name: "A", x: 1 },
+      Point { name: "B", x: 1, z: 2, after: ["A"], min_buckets: 1 },
+      Point { name: "C", x: 2, min_buckets: 5 },
+    ],
+  }
+
+  expect mine.run("--section y=1") == saved_report("cutoff_over_minimum")
 }
 
 test "a minimum goes by real buckets, and doesn't open a point early" with scenarios {
-  blocks = "w w w\n\n60 40 50\n\n60 40 50\n\n60 40 50\n\n60 40 50\n\n60 40 50\n\n60 40 50\n\n60 40 50\n\n60 40 50\n"
-  points = """
-    \{"name": "A", "x": 1, "y": 1, "z": 1, "travel_seconds": 30},
-    \{"name": "B", "x": 2, "y": 1, "z": 1, "travel_seconds": 30, "min_buckets": 3, "delay_seconds": 480},
-    \{"name": "C", "x": 3, "y": 1, "z": 1, "travel_seconds": 30, "min_buckets": 1200, "after": ["B"]}
-    """
-  with_tool(() => {
-    expect run_in_order(blocks, `"recent_buckets": 1, "hours": 0.3`, points)
-      == saved_report("late_point_minimum")
-  })
+  mine = Mine {
+    grid: "w w w\n" + "\n60 40 50\n".repeat(8),
+    points: [
+      Point { name: "A", x: 1 },
+      Point { name: "B", x: 2, min_buckets: 3, delay_seconds: 480 },
+      Point { name: "C", x: 3, min_buckets: 1200, after: ["B"] },
+    ],
+    hours: 0.3,
+  }
+
+  expect mine.run("--section y=1") == saved_report("late_point_minimum")
 }
 
 test "a loader doesn't wait for the tunnel of a point that's under its minimum" with scenarios {
-  blocks = "w w w\n\n50 40 60\n\n50 40 60\n\n50 40 60\n\n50 40 60\n\n50 40 60\n\n50 40 60\n"
-  points = """
-    \{"name": "A", "x": 1, "y": 1, "z": 1, "travel_seconds": 30},
-    \{"name": "B", "x": 2, "y": 1, "z": 1, "travel_seconds": 30, "min_buckets": 4},
-    \{"name": "C", "x": 3, "y": 1, "z": 1, "travel_seconds": 30}
-    """
-  with_tool(() => {
-    expect run_in_order(blocks, `"recent_buckets": 1, "hours": 0.2, "loaders": 2`, points)
-      == saved_report("busy_under_minimum")
-  })
+  mine = Mine {
+    grid: "w w w\n" + "\n50 40 60\n".repeat(6),
+    points: [
+      Point { name: "A", x: 1 },
+      Point { name: "B", x: 2, min_buckets: 4 },
+      Point { name: "C", x: 3 },
+    ],
+    hours: 0.2,
+    loaders: 2,
+  }
+
+  expect mine.run("--section y=1") == saved_report("busy_under_minimum")
 }
 
 // There's time for four trips. If B had no minimum, Richest would draw only one block of its waste.
 test "a series goes by the minimums on every seed" with scenarios {
-  points = """
-    \{"name": "A", "x": 1, "y": 1, "z": 1, "travel_seconds": 60},
-    \{"name": "B", "x": 2, "y": 1, "z": 1, "travel_seconds": 60, "min_buckets": 3}
-    """
-  with_tool(() => {
-    blocks = "60 w40\n\n".repeat(3)
-    report = run_in_order(blocks, `"recent_buckets": 1, "hours": 0.2`, points, "--runs 3").stdout
-    expect rows_of(report, "Dilution, range") == [["50.0%", "to", "50.0%", "75.0%", "to", "75.0%"]]
-  })
+  mine = Mine {
+    grid: "60 w40\n\n".repeat(3),
+    points: [
+      Point { name: "A", x: 1, travel_seconds: 60 },
+      Point { name: "B", x: 2, travel_seconds: 60, min_buckets: 3 },
+    ],
+    hours: 0.2,
+  }
+
+  report = mine.run("--section y=1 --runs 3").stdout
+  expect rows_of(report, "Dilution, range") == [["50.0%", "to", "50.0%", "75.0%", "to", "75.0%"]]
 }
 
 test "the Buckets column and the shortfall add up to the minimum" with scenarios {
-  minimums: List<u32> = each([0, 30, 999], [12, 0, 5], [20, 20, 20])
-  hours: plan.TimeLimit? = each(none, 0.5)
-  usual = json.decode<Plan>(wide_plan([2, 4, 6]))
-  points = List.filled_by(3, at => plan.Site { ..usual.points[at], min_buckets: minimums[at] })
-  with_tool(() => {
-    write_file("grid", wide_grid())
-    write_file("plan", json.encode(Plan { ..usual, points, hours }))
-    rows = rows_of(run_command("grid plan").stdout, "Drift")
-    expect rows.size == 6
-    for i, row in rows {
-      missing = minimums[i % 3] - total([row], 1)
-      expect (row.last() == "short") == (missing > 0)
-      if missing > 0 { expect row.join(" ").ends_with(", {missing} short") }
-    }
-  })
+  minimums = each([0, 30, 999], [12, 0, 5], [20, 20, 20])
+  wide = wide_mine([2, 4, 6])
+  points = List.filled_by(3, at => Point { ..wide.points[at], min_buckets: minimums[at] })
+  rows = rows_of(Mine { ..wide, points, hours: each(none, 0.5) }.run().stdout, "Drift")
+  expect rows.size == 6
+  for i, row in rows {
+    missing = minimums[i % 3] - total([row], 1)
+    expect (row.last() == "short") == (missing > 0)
+    if missing > 0 { expect row.join(" ").ends_with(", {missing} short") }
+  }
 }
