@@ -66,6 +66,31 @@ fn saved_report(name: Str) -> CommandResult {
   CommandResult { stdout }
 }
 
+// Two or more spaces come between a table's cells.
+fn cells_of(line: Str) -> List<Text> {
+  line.split_text("  ").map(cell => "{cell.trim()}").filter(cell => not cell.is_empty())
+}
+
+// The cells after the label in every row that has it, or just those under the heading `column`.
+// Either way, Even's come before Richest's.
+fn figures(report: CommandResult, label: Str, column: Str? = none) -> List<Text> {
+  var found = List<Text>()
+  for part in report.stdout.split_text("\n\n") {
+    rows = part.lines().map(cells_of)
+    for row in rows {
+      if row.first() != label { continue }
+      for at in 1..row.size {
+        if column is some(heading) and rows[0].get(at) != heading { continue }
+        found.push(row[at])
+      }
+    }
+  }
+
+  found
+}
+
+fn number(figure: Str) -> Int { figure.to_int() else panic("that figure is a count") }
+
 test "a whole report" with scenarios { expect two_columns.run() == saved_report("two_columns") }
 
 // With time for three trips, Even goes to A, B and A, and Richest goes to A, B and B. So the rules
@@ -90,27 +115,29 @@ test "the planner can choose the cross sections" with scenarios {
 }
 
 test "any seed can start a series of runs" with scenarios {
-  seed = each(Int.min_value(), 0, Int.max_value())
-  report = two_columns.run("--runs 3 --seed {seed}").stdout.words().list().join(" ")
-  expect report.contains("Over 3 seeds Even Richest Recovery, overall 42.9% 42.9%")
+  report = two_columns.run("--runs 3 --seed {each(Int.min_value(), 0, Int.max_value())}")
+  expect figures(report, "Over 3 seeds") == ["Even", "Richest"]
+  expect figures(report, "Recovery, overall") == ["42.9%", "42.9%"]
   expect two_columns.run("--runs 0").exit_code == 2
 }
 
 test "a cave with no ore has no recovery" with scenarios {
-  report = Mine { ..two_columns, grid: "w w" }.run().stdout.words().list().join(" ")
-  expect report.contains("Recovery - - Dilution 100.0% 100.0%")
+  report = Mine { ..two_columns, grid: "w w" }.run()
+  expect figures(report, "Recovery") == ["-", "-"]
+  expect figures(report, "Dilution") == ["100.0%", "100.0%"]
 }
 
 test "a time limit leaves points open" with scenarios {
-  report = Mine { ..two_columns, hours: 0.01 }.run().stdout.words().list().join(" ")
-  expect report.contains("time limit 0.01 h")
-  expect report.contains("A 1 1 0 40.0% still open B 0 0 0 - still open")
+  report = Mine { ..two_columns, hours: 0.01 }.run()
+  expect report.stdout.contains("time limit 0.01 h")
+  expect figures(report, "A")[..5] == ["1", "1", "0", "40.0%", "still open"]
+  expect figures(report, "B")[..5] == ["0", "0", "0", "-", "still open"]
 }
 
 // A's two trips take 4 minutes, and B's three take 9, which is the whole run.
 test "loaders are idle for the time that they don't spend on trips" with scenarios {
   (loaders, idle) = each((2, "27.8%"), (3, "51.9%"), (Int.max_value(), "100.0%"))
-  expect rows_of(Mine { ..two_columns, loaders }.run().stdout, "Loaders idle") == [[idle, idle]]
+  expect figures(Mine { ..two_columns, loaders }.run(), "Loaders idle") == [idle, idle]
 }
 
 test "the longest trips leave no idle time, and instant ones have no share" with scenarios {
@@ -124,7 +151,7 @@ test "the longest trips leave no idle time, and instant ones have no share" with
     loading_seconds: seconds,
   }
 
-  expect rows_of(mine.run().stdout, "Loaders idle") == [[idle, idle]]
+  expect figures(mine.run(), "Loaders idle") == [idle, idle]
 }
 
 test "a mistake in a file is reported with the file's name" with scenarios {
@@ -201,49 +228,52 @@ fn wide_mine(xs: [Int]) -> Mine {
   }
 }
 
-// The words after the label, on each line that starts with it.
-fn rows_of(report: Str, label: Str) -> List<List<Text>> {
-  report.lines().filter_map(line => (try line.strip_prefix(label)).words().map(word => "{word}"))
-}
-
-fn total(rows: [List<Text>], column: Size) -> Int {
-  rows.sum(row => row[column].to_int() else panic("that column holds counts"))
+fn sum_over_points(report: CommandResult, mine: Mine, column: Str, rule: Size) -> Int {
+  mine.points.sum(point => number(figures(report, point.name, column)[rule]))
 }
 
 test "every part of the report agrees with its own rule's totals" with scenarios {
+  mine = wide_mine([2, 4, 6])
   levels = List.filled_by(8, i => "--section z={i + 1}").join(" ")
-  report = wide_mine([2, 4, 6]).run("--seed 3 {levels}").stdout
-  recovered = rows_of(report, "Ore blocks recovered")
-  stranded = rows_of(report, "Ore blocks stranded")
+  report = mine.run("--seed 3 {levels}")
+  recovered = figures(report, "Ore blocks recovered").map(number)
+  stranded = figures(report, "Ore blocks stranded").map(number)
+  waste = figures(report, "Waste blocks drawn").map(number)
+  buckets = figures(report, "Buckets").map(number)
+
+  // Each level has a pair of captions such as "Even: 4 stranded".
+  captions = figures(report, "y").map(caption => number(caption.words().list()[1]))
+
+  // The last row of "So far" has the time of the longer run.
+  at_the_end = figures(report, figures(report, "Time").sorted()[1])
 
   // If the rules tied, as they do on some seeds, one's figures could stand in for the other's.
-  expect total(recovered, 0) != total(recovered, 1)
+  expect recovered[0] != recovered[1]
   for rule in 0..2 {
-    expect total(recovered, rule) + total(stranded, rule) == 6 * 3 * 8
-    points = rows_of(report, "Drift")[3 * rule..3 * rule + 3]
-    expect total(points, 1) == total(rows_of(report, "Buckets"), rule)
-    expect total(points, 2) == total(recovered, rule)
-    expect total(points, 3) == total(rows_of(report, "Waste blocks drawn"), rule)
-    expect total(rows_of(report, "y  "), 1 + 3 * rule) == total(stranded, rule)
-    at_the_end = report.split_text("\n\n").list()[2].lines()[4].words().list()
-    expect at_the_end[1 + 2 * rule] == rows_of(report, "Recovery")[0][rule]
-    expect at_the_end[2 + 2 * rule] == rows_of(report, "Dilution")[0][rule]
+    expect recovered[rule] + stranded[rule] == 6 * 3 * 8
+    expect sum_over_points(report, mine, "Buckets", rule) == buckets[rule]
+    expect sum_over_points(report, mine, "Ore", rule) == recovered[rule]
+    expect sum_over_points(report, mine, "Waste", rule) == waste[rule]
+    expect captions.chunks(2).map(pair => pair[rule]).sum() == stranded[rule]
+    expect at_the_end[2 * rule] == figures(report, "Recovery")[rule]
+    expect at_the_end[2 * rule + 1] == figures(report, "Dilution")[rule]
   }
 }
 
 test "both rules get the same luck, so with one point they tie on every seed" with scenarios {
-  report = wide_mine([6]).run("--runs 20 --seed {each(-5, 1, 77)}").stdout
-  for label in ["Recovery ", "Dilution ", "Grade drawn", "Buckets", "Time"] {
-    row = rows_of(report, label)[0]
+  report = wide_mine([6]).run("--runs 20 --seed {each(-5, 1, 77)}")
+  for label in ["Recovery", "Dilution", "Grade drawn", "Buckets", "Time"] {
+    row = figures(report, label)
     expect row[0] == row[1]
   }
 
-  expect rows_of(report, "Recovery, runs won") == [["0", "0"]]
-  expect rows_of(report, "Dilution, runs won") == [["0", "0"]]
+  expect figures(report, "Recovery, runs won") == ["0", "0"]
+  expect figures(report, "Dilution, runs won") == ["0", "0"]
 
   // The seeds differ from each other, so the ties aren't for want of chance.
-  range = rows_of(report, "Recovery, range")[0]
-  expect range[0] != range[2]
+  ranges = figures(report, "Recovery, range")
+  ends = ranges[0].split_text(" to ").list()
+  expect ends[0] != ends[1]
 }
 
 test "two points that would show the same name are refused" with scenarios {
@@ -382,8 +412,8 @@ test "a series follows the order under each rule" with scenarios {
     hours: 0.1,
   }
 
-  report = mine.run("--section y=1 --runs 3").stdout
-  expect rows_of(report, "Recovery, overall") == [["50.0%", "50.0%"]]
+  report = mine.run("--runs 3")
+  expect figures(report, "Recovery, overall") == ["50.0%", "50.0%"]
 }
 
 test "a negative minimum is refused" with scenarios {
@@ -416,11 +446,11 @@ test "a point under its minimum still closes, and says how far short it fell" wi
     (4_294_967_295, ", 4,294,967,293 short", ", 4,294,967,292 short"),
   )
   points = two_columns.points.map(point => Point { ..point, min_buckets: minimum })
-  report = Mine { ..two_columns, points }.run().stdout
-  for rule in 0..2 {
-    expect rows_of(report, "A ")[rule].join(" ") == "2 1 1 25.0% closed: below cutoff{poor}"
-    expect rows_of(report, "B ")[rule].join(" ") == "3 2 0 60.0% closed: ran dry{dry}"
-  }
+  report = Mine { ..two_columns, points }.run()
+  a: List<Text> = ["2", "1", "1", "25.0%", "closed: below cutoff{poor}"]
+  b: List<Text> = ["3", "2", "0", "60.0%", "closed: ran dry{dry}"]
+  expect figures(report, "A") == a + a
+  expect figures(report, "B") == b + b
 }
 
 test "Richest gives a poorer point its minimum, and no more" with scenarios {
@@ -538,19 +568,23 @@ test "a series goes by the minimums on every seed" with scenarios {
     hours: 0.2,
   }
 
-  report = mine.run("--section y=1 --runs 3").stdout
-  expect rows_of(report, "Dilution, range") == [["50.0%", "to", "50.0%", "75.0%", "to", "75.0%"]]
+  report = mine.run("--runs 3")
+  expect figures(report, "Dilution, range") == ["50.0% to 50.0%", "75.0% to 75.0%"]
 }
 
 test "the Buckets column and the shortfall add up to the minimum" with scenarios {
   minimums = each([0, 30, 999], [12, 0, 5], [20, 20, 20])
   wide = wide_mine([2, 4, 6])
   points = List.filled_by(3, at => Point { ..wide.points[at], min_buckets: minimums[at] })
-  rows = rows_of(Mine { ..wide, points, hours: each(none, 0.5) }.run().stdout, "Drift")
-  expect rows.size == 6
-  for i, row in rows {
-    missing = minimums[i % 3] - total([row], 1)
-    expect (row.last() == "short") == (missing > 0)
-    if missing > 0 { expect row.join(" ").ends_with(", {missing} short") }
+  report = Mine { ..wide, points, hours: each(none, 0.5) }.run()
+  for at, point in points {
+    buckets = figures(report, point.name, "Buckets").map(number)
+    expect buckets.size == 2
+    for rule in 0..2 {
+      status = figures(report, point.name, "Status")[rule]
+      missing = minimums[at] - buckets[rule]
+      expect status.ends_with("short") == (missing > 0)
+      if missing > 0 { expect status.ends_with(", {missing} short") }
+    }
   }
 }
