@@ -1,6 +1,6 @@
 // Which grids the command takes, and what it says of the others.
 import server/scenarios { CommandResult }
-import ./harness { Mine, Point, refusal, saved_report, two_columns }
+import ./harness { Mine, Point, figures, refusal, saved_report, two_columns }
 
 fn one_point(grid: Str) -> Mine { Mine { grid, points: [Point { name: "A", x: 1 }] } }
 
@@ -63,5 +63,8 @@ test "w0, the poorest ore, true labels and names that differ in case are all val
     points: [Point { name: "A", x: 1 }, Point { name: "a", x: 2 }],
   }
 
-  expect mine.run("--section y=1") == saved_report("valid_spellings")
+  report = mine.run("--section y=1")
+  expect figures(report, "Ore blocks recovered") == ["4", "4"]
+  expect figures(report, "a", "Ore") == ["2", "2"]
+  expect report == saved_report("valid_spellings")
 }

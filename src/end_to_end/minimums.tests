@@ -12,7 +12,9 @@ test "minimums of 0 and 1 that are met leave no mark on the report" with scenari
     ],
   }
 
-  expect mine.run("--section y=1") == saved_report("minimums_met")
+  report = mine.run("--section y=1")
+  expect not report.stdout.contains("short")
+  expect report == saved_report("minimums_met")
 }
 
 test "Richest gives a poorer point its minimum, and no more" with scenarios {
@@ -22,7 +24,9 @@ test "Richest gives a poorer point its minimum, and no more" with scenarios {
     hours: 0.2,
   }
 
-  expect mine.run("--section y=1") == saved_report("poorer_point_minimum")
+  report = mine.run("--section y=1")
+  expect figures(report, "B", "Buckets") == ["3", "2"]
+  expect report == saved_report("poorer_point_minimum")
 }
 
 test "Richest meets the last point's minimum while there's still time" with scenarios {
@@ -37,7 +41,9 @@ test "Richest meets the last point's minimum while there's still time" with scen
     hours: 0.1,
   }
 
-  expect mine.run("--section y=1") == saved_report("last_point_minimum")
+  report = mine.run("--section y=1")
+  expect figures(report, "C", "Buckets") == ["2", "2"]
+  expect report == saved_report("last_point_minimum")
 }
 
 test "Richest tries every point before it goes to the one that's furthest short" with scenarios {
@@ -51,7 +57,10 @@ test "Richest tries every point before it goes to the one that's furthest short"
     hours: 0.2,
   }
 
-  expect mine.run("--section y=1") == saved_report("untried_before_short")
+  report = mine.run("--section y=1")
+  expect figures(report, "C", "Buckets") == ["2", "1"]
+  expect figures(report, "B", "Status") == ["still open, 4 short", "still open, 3 short"]
+  expect report == saved_report("untried_before_short")
 }
 
 test "equal shortfalls go in the plan's order, and minimums don't extend its hours" with scenarios {
@@ -65,7 +74,11 @@ test "equal shortfalls go in the plan's order, and minimums don't extend its hou
     hours: 0.2,
   }
 
-  expect mine.run("--section y=1") == saved_report("equal_shortfalls")
+  report = mine.run("--section y=1")
+  expect figures(report, "B", "Buckets") == ["2", "3"]
+  expect figures(report, "C", "Buckets") == ["2", "2"]
+  expect figures(report, "Time") == ["0:12:00", "0:12:00"]
+  expect report == saved_report("equal_shortfalls")
 }
 
 test "a minimum goes by real buckets, and doesn't open a point early" with scenarios {
@@ -79,7 +92,10 @@ test "a minimum goes by real buckets, and doesn't open a point early" with scena
     hours: 0.3,
   }
 
-  expect mine.run("--section y=1") == saved_report("late_point_minimum")
+  report = mine.run("--section y=1")
+  expect figures(report, "B", "Opened") == ["0:08:00", "0:08:00"]
+  expect figures(report, "B", "Buckets") == ["2", "3"]
+  expect report == saved_report("late_point_minimum")
 }
 
 test "a loader doesn't wait for the tunnel of a point that's under its minimum" with scenarios {
@@ -94,7 +110,9 @@ test "a loader doesn't wait for the tunnel of a point that's under its minimum" 
     loaders: 2,
   }
 
-  expect mine.run("--section y=1") == saved_report("busy_under_minimum")
+  report = mine.run("--section y=1")
+  expect figures(report, "Loaders idle") == ["4.0%", "0.0%"]
+  expect report == saved_report("busy_under_minimum")
 }
 
 // There's time for four trips. If B had no minimum, Richest would draw only one block of its waste.
@@ -134,7 +152,9 @@ test "a point can run dry under its minimum" with scenarios {
     points: [Point { name: "A", x: 1, min_buckets: 4 }, Point { name: "B", x: 2, min_buckets: 2 }],
   }
 
-  expect mine.run("--section y=1") == saved_report("dry_under_minimum")
+  report = mine.run("--section y=1")
+  expect figures(report, "A", "Status") == ["closed: ran dry, 1 short", "closed: ran dry, 1 short"]
+  expect report == saved_report("dry_under_minimum")
 }
 
 test "the cutoff wins over a minimum, and an empty last bucket counts toward one" with scenarios {
@@ -147,7 +167,11 @@ test "the cutoff wins over a minimum, and an empty last bucket counts toward one
     ],
   }
 
-  expect mine.run("--section y=1") == saved_report("cutoff_over_minimum")
+  report = mine.run("--section y=1")
+  expect figures(report, "C", "Status")
+    == ["closed: below cutoff, 3 short", "closed: below cutoff, 3 short"]
+  expect figures(report, "B", "Status") == ["closed: ran dry", "closed: ran dry"]
+  expect report == saved_report("cutoff_over_minimum")
 }
 
 test "the Buckets column and the shortfall add up to the minimum" with scenarios {

@@ -17,7 +17,10 @@ test "a ring opens a pause after the one before it is finished" with scenarios {
     loaders: 2,
   }
 
-  expect mine.run("--section y=1") == saved_report("ring_after_pause")
+  report = mine.run("--section y=1")
+  expect figures(report, "R1", "Finished") == ["0:06:00", "0:06:00"]
+  expect figures(report, "R2", "Opened") == ["0:16:00", "0:16:00"]
+  expect report == saved_report("ring_after_pause")
 }
 
 test "a point waits for the last of several that come later in the plan" with scenarios {
@@ -31,7 +34,11 @@ test "a point waits for the last of several that come later in the plan" with sc
     loaders: 2,
   }
 
-  expect mine.run("--section y=1") == saved_report("last_of_several")
+  report = mine.run("--section y=1")
+  expect figures(report, "U1", "Finished") == ["0:06:00", "0:06:00"]
+  expect figures(report, "U2", "Finished") == ["0:04:00", "0:03:45"]
+  expect figures(report, "Low", "Opened") == ["0:06:00", "0:06:00"]
+  expect report == saved_report("last_of_several")
 }
 
 test "a late point doesn't hog the loader under Even" with scenarios {
@@ -46,7 +53,12 @@ test "a late point doesn't hog the loader under Even" with scenarios {
     hours: 0.36,
   }
 
-  expect mine.run("--section y=1") == saved_report("late_point")
+  report = mine.run("--section y=1")
+
+  // A has three buckets as C opens, and then they take turns at the five trips that are left.
+  expect figures(report, "A", "Buckets")[0] == "6"
+  expect figures(report, "C", "Buckets")[0] == "2"
+  expect report == saved_report("late_point")
 }
 
 test "a point whose rock was drawn away still opens, and runs dry" with scenarios {
@@ -59,7 +71,11 @@ test "a point whose rock was drawn away still opens, and runs dry" with scenario
     ],
   }
 
-  expect mine.run("--section y=1") == saved_report("rock_drawn_away")
+  report = mine.run("--section y=1")
+  expect figures(report, "High", "Opened") == ["0:06:00", "0:06:00"]
+  expect figures(report, "High", "Ore") == ["0", "0"]
+  expect figures(report, "High", "Status") == ["closed: ran dry", "closed: ran dry"]
+  expect report == saved_report("rock_drawn_away")
 }
 
 test "a point that's due just as the hours are up never opens" with scenarios {
@@ -73,7 +89,10 @@ test "a point that's due just as the hours are up never opens" with scenarios {
     hours: 0.1,
   }
 
-  expect mine.run("--section y=1") == saved_report("due_as_hours_end")
+  report = mine.run("--section y=1")
+  expect figures(report, "A", "Finished") == ["0:04:00", "0:04:00"]
+  expect figures(report, "B", "Status") == ["never opened", "never opened"]
+  expect report == saved_report("due_as_hours_end")
 }
 
 test "a run in which no point opens takes no time" with scenarios {
@@ -83,7 +102,9 @@ test "a run in which no point opens takes no time" with scenarios {
     hours: 1,
   }
 
-  expect mine.run("--section y=1") == saved_report("no_point_opens")
+  report = mine.run("--section y=1")
+  expect figures(report, "Time") == ["0:00:00", "0:00:00"]
+  expect report == saved_report("no_point_opens")
 }
 
 // There's time for two trips. If B didn't wait, each point would get one, and all the ore be drawn.
