@@ -20,6 +20,15 @@ test "an unknown name in `after` is refused" with scenarios {
   expect mine.run() == refusal(`plan: point "South" is after "Nroth", but no point has that name`)
 }
 
+test "a point in solid rock is reported before an earlier one's unknown name" with scenarios {
+  mine = Mine {
+    grid: "w w\n\n60 #\n",
+    points: [Point { name: "A", x: 1, after: ["Nowhere"] }, Point { name: "B", x: 2 }],
+  }
+
+  expect mine.run() == refusal(`plan: point "B" is in solid rock`)
+}
+
 test "points that wait in a circle are refused" with scenarios {
   mine = Mine {
     grid: "w w w w\n\n60 60 60 60\n",

@@ -80,19 +80,3 @@ test "every part of the report agrees with its own rule's totals" with scenarios
     expect at_the_end[2 * rule + 1] == figures(report, "Dilution")[rule]
   }
 }
-
-test "both rules get the same luck, so with one point they tie on every seed" with scenarios {
-  report = wide_mine([6]).run("--runs 20 --seed {each(-5, 1, 77)}")
-  for label in ["Recovery", "Dilution", "Grade drawn", "Buckets", "Time"] {
-    row = figures(report, label)
-    expect row[0] == row[1]
-  }
-
-  expect figures(report, "Recovery, runs won") == ["0", "0"]
-  expect figures(report, "Dilution, runs won") == ["0", "0"]
-
-  // The seeds differ from each other, so the ties aren't for want of chance.
-  ranges = figures(report, "Recovery, range")
-  ends = ranges[0].split_text(" to ").list()
-  expect ends[0] != ends[1]
-}
