@@ -3,7 +3,7 @@
 // it waits for are finished, and its own pause is over.
 //
 // A fleet is only told the assay of each bucket. Keep the cave out of this module, so that nothing
-// here can look into the rock.
+// here can look into the rock. The terms that its claims use are in fleet_terms.stet.
 part fleet_terms
 
 import ./dispatch { Rule }
@@ -33,8 +33,8 @@ pub type Fleet {
 }
   claim @points.size == @plan.points.size and follow_plan(@points, @plan)
   claim @order.after.size == @points.size and are_positions_in(@order.after, @plan.points)
-  claim agree(@tunnels, @points, @spans) and marks_loaders(@occupied, @tunnels)
-  claim is_present(@now, @tunnels, @spans)
+  claim match_statuses(@tunnels, @points, @spans) and marks_loaders(@occupied, @tunnels)
+  claim divides_past_from_future(@now, @tunnels, @spans)
   claim keep_order(@tunnels, @spans, @plan, @order)
   claim if @plan.hours is none { wait_with_reason(@tunnels, @spans, @order) }
   claim heading_for_open(@tunnels, @points)
@@ -50,40 +50,6 @@ pub type Fleet {
   // If no point has to wait, that's so of the real buckets too.
   claim if not @plan.has_order() { open_together(@tunnels, @points, @now) }
   claim if @rule is :even and not @plan.has_order() { are_even(@points) }
-
-// Every point is judged by the plan's own numbers.
-pub spec fn follow_plan(points: [Point], plan: Plan) -> Bool {
-  every at, point in points {
-    point.limits.cutoff == plan.cutoff
-      and point.limits.recent_buckets == plan.recent_buckets
-      and point.limits.bucket_blocks == plan.bucket_blocks
-      and plan.points.get(at) is some(site)
-      and point.limits.min_buckets == site.min_buckets
-  }
-}
-
-// No point is more than one bucket ahead of an open one.
-pub spec fn are_even(points: [Point]) -> Bool {
-  every ahead in points {
-    every behind in points {
-      if behind.status is :open { ahead.buckets.size <= behind.buckets.size + 1 }
-    }
-  }
-}
-
-// No open point's count is more than one ahead of another's, so none has any catching up to do.
-pub spec fn have_even_counts(points: [Point]) -> Bool {
-  every ahead in points {
-    every behind in points {
-      if ahead.status is :open and behind.status is :open { ahead.count() <= behind.count() + 1 }
-    }
-  }
-}
-
-// Only a time limit can end the work before every point has opened and closed.
-pub spec fn Fleet.has_given_up(self) -> Bool {
-  @next is none and @plan.hours is none and any point in @points { not point.is_closed() }
-}
 
 // What's happening in a point's tunnel, and the second at which it ends. Before its point opens,
 // it's `waiting` for other points to be finished, and then `pausing` for its delay.
@@ -120,34 +86,6 @@ fn first_event(tunnels: [Tunnel]) -> Int? {
 fn has_time_left(plan: Plan, now: Int) -> Bool {
   hours = plan.hours else return true
   now < i128(hours.units) * 36
-}
-
-// A loader is only ever on its way to an open point.
-spec fn heading_for_open(tunnels: [Tunnel], points: [Point]) -> Bool {
-  tunnels.size == points.size and every at, tunnel in tunnels {
-    if tunnel is :outbound(_) { points[at].is_open() }
-  }
-}
-
-spec fn heading_for_behind(tunnels: [Tunnel], points: [Point]) -> Bool {
-  every at, point in points {
-    if tunnels.get(at) is some(:outbound(_)) { dispatch.is_furthest_behind(point, points) }
-  }
-}
-
-spec fn loaders_out(tunnels: [Tunnel]) -> Int {
-  tunnels.count(tunnel => tunnel is :outbound(_) | :returning(_))
-}
-
-// No loader has been sent past a free, open point that outranks its own.
-spec fn sent_to_richest(before: [Tunnel], after: [Tunnel], points: [Point]) -> Bool {
-  every sent, chosen in points {
-    every left, passed in points {
-      if before.get(sent) != after.get(sent) and after.get(left) == :free and passed.is_open() {
-        not dispatch.outranks(passed, chosen)
-      }
-    }
-  }
 }
 
 fn send_loaders(
@@ -218,8 +156,8 @@ fn start_pauses(edit tunnels: [Tunnel], spans: [Span], plan: Plan, order: Order,
 
 // Opens each point whose pause is over.
 fn open_points(edit tunnels: [Tunnel], edit points: [Point], edit spans: [Span], now: Int) {
-  proved require agree(tunnels, points, spans)
-  claim agree(tunnels, points, spans) and same_records(old points, points)
+  proved require match_statuses(tunnels, points, spans)
+  claim match_statuses(tunnels, points, spans) and same_records(old points, points)
   claim loaders_out(tunnels) == loaders_out(old tunnels)
   claim every at, tunnel in old tunnels {
     if tunnel == :pausing(now) {
