@@ -83,9 +83,12 @@ fn first_event(tunnels: [Tunnel]) -> Int? {
   first
 }
 
+// A time limit has two decimals, so its `units` are hundredths of an hour.
+const seconds_per_hundredth_hour = 3600 / 100
+
 fn has_time_left(plan: Plan, now: Int) -> Bool {
   hours = plan.hours else return true
-  now < i128(hours.units) * 36
+  now < i128(hours.units) * seconds_per_hundredth_hour
 }
 
 fn send_loaders(
@@ -248,49 +251,51 @@ fn Fleet.advance(edit self, from: Size) {
 
   var first = from
   loop {
-    for point in first..@tunnels.size {
-      if @tunnels[point] == :returning(@now) {
-        @tunnels[point] = :free
-        @occupied[point] = false
-        if @points[point].is_closed() {
-          @spans[point].finished = @now
-
-          // Finishing one point doesn't make any other one early.
-          prove keep_order(@tunnels, @spans, @plan, @order)
-          start_pauses(edit @tunnels, @spans, @plan, @order, @now)
-        }
-      } else if @tunnels[point] == :outbound(@now) {
-        @next = Draw { point, second: @now }
-        return
-      }
-    }
-
+    @move_loaders(from: first)
+    if @next is not none { return }
     open_points(edit @tunnels, edit @points, edit @spans, @now)
-
-    // Only points that were due have opened.
-    prove keep_order(@tunnels, @spans, @plan, @order)
-
-    // They had given no buckets, so no earlier trip is affected.
-    prove every trip: Draw {
-      if (old self).accounts_for(trip) { @accounts_for(trip) }
-    }
-
     if has_time_left(@plan, @now) {
       send_loaders(edit @tunnels, edit @occupied, @points, @plan, @rule, @now)
     }
 
     @now = first_event(@tunnels) else {
-      prove if @plan.hours is none {
-        every at in 0..@spans.size { @spans[at].finished is not none }
-      } by {
-        prove every at in 0..@spans.size { @spans[at].finished is not none } by {
-          none_left_waiting(@tunnels, @spans, @order, at)
-        }
-      }
-
+      proof ends_with_all_finished(self)
       return
     }
 
     first = 0
+  }
+}
+
+// Gives each tunnel its turn at the present time, in which its loader may get back or reach its
+// point. It stops at one that has reached its point, which is then the `next` to scoop.
+fn Fleet.move_loaders(edit self, from: Size) {
+  proved require @next is none
+  claim @carries_on_from(old self)
+
+  for point in from..@tunnels.size {
+    if @tunnels[point] == :returning(@now) {
+      @end_trip(point)
+    } else if @tunnels[point] == :outbound(@now) {
+      @next = Draw { point, second: @now }
+      return
+    }
+  }
+}
+
+// Frees the tunnel of a loader that's back. If its point has closed, that's now finished, and the
+// points that waited for it can start their pauses.
+fn Fleet.end_trip(edit self, point: Size) {
+  proved require @next is none and @tunnels.get(point) == :returning(@now)
+  claim @next is none and @carries_on_from(old self)
+
+  @tunnels[point] = :free
+  @occupied[point] = false
+  if @points[point].is_closed() {
+    @spans[point].finished = @now
+
+    // Finishing one point doesn't make any other one early.
+    prove keep_order(@tunnels, @spans, @plan, @order)
+    start_pauses(edit @tunnels, @spans, @plan, @order, @now)
   }
 }

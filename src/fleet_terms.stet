@@ -21,6 +21,16 @@ spec fn same_records(before: [Point], after: [Point]) -> Bool {
   }
 }
 
+// The plan, the rule and the points' buckets are as before, and no earlier trip is affected.
+spec fn Fleet.carries_on_from(self, before: Fleet) -> Bool {
+  @plan == before.plan
+    and @rule == before.rule
+    and same_records(before.points, @points)
+    and every trip: Draw {
+      if before.accounts_for(trip) { @accounts_for(trip) }
+    }
+}
+
 // A tunnel waits or pauses just while its point is unopened. A span has a start once its point has
 // opened, and an end once it has closed and has no loader.
 spec fn match_statuses(tunnels: [Tunnel], points: [Point], spans: [Span]) -> Bool {
@@ -209,5 +219,18 @@ proof fn none_left_waiting(tunnels: [Tunnel], spans: [Span], order: Order, at: I
 
   prove every other in order.after[at] { spans[other].finished is not none } by {
     none_left_waiting(tunnels, spans, order, other)
+  }
+}
+
+// Without a time limit, a fleet with no point open and nothing to come has finished every point.
+proof fn ends_with_all_finished(fleet: Fleet) {
+  require every tunnel in fleet.tunnels { tunnel is :waiting | :free }
+  require if fleet.plan.hours is none { not fleet.points.any(point => point.is_open()) }
+  claim if fleet.plan.hours is none {
+    every at in 0..fleet.spans.size { fleet.spans[at].finished is not none }
+  } by {
+    prove every at in 0..fleet.spans.size { fleet.spans[at].finished is not none } by {
+      none_left_waiting(fleet.tunnels, fleet.spans, fleet.order, at)
+    }
   }
 }
