@@ -18,21 +18,21 @@ fn drawn(grades: [Size], first_count: Size = 0, min_buckets: u32 = 0) -> Point {
 
 const all_free = [false, false, false]
 
-test "even drawing goes to the open point that has given the fewest buckets" {
+test "Even goes to the open point with the lowest count" {
   expect choose(:even, [drawn([60, 60]), drawn([25]), drawn([60])], all_free) == 1
   expect choose(:even, [drawn([0, 0]), drawn([60, 60, 60, 60]), drawn([30, 30, 30])], all_free) == 2
 }
 
-test "even drawing waits for a point that's behind" {
+test "Even waits for a point that's behind" {
   expect choose(:even, [drawn([60]), drawn([]), drawn([60])], [false, true, false]) is none
   expect choose(:even, [drawn([60]), drawn([]), drawn([])], [false, true, false]) == 2
 }
 
-test "chasing tries every point before it favors one" {
+test "Richest tries every point before it favors one" {
   expect choose(:richest, [drawn([100]), drawn([]), drawn([])], all_free) == 1
 }
 
-test "chasing goes by the average of the recent buckets" {
+test "Richest goes by the average of the recent buckets" {
   points = [drawn([99, 99, 40, 40]), drawn([45]), drawn([25, 60])]
   expect choose(:richest, points, all_free) == 1
   expect choose(:richest, points, [false, true, false]) == 2
@@ -52,24 +52,24 @@ test "neither rule picks a point that hasn't opened, or waits for one" {
   expect choose(rule, [unopened()], [false]) is none
 }
 
-test "even drawing goes by counts, so a late point doesn't catch up" {
+test "Even goes by counts, so a late point doesn't catch up" {
   points = [drawn([60], first_count: 2), drawn([60, 60]), drawn([], first_count: 2)]
   expect choose(:even, points, all_free) == 1
   expect choose(:even, points, [false, true, true]) is none
 }
 
-test "chasing takes a late point as untried, whatever its count" {
+test "Richest takes a late point as untried, whatever its count" {
   expect choose(:richest, [drawn([100]), drawn([], first_count: 5)], [false, false]) == 1
 }
 
-test "chasing takes the first untried point, whatever the minimums" {
+test "Richest takes the first untried point, whatever the minimums" {
   short = drawn([25], min_buckets: each(2, u32.max_value()))
   expect choose(:richest, [drawn([100]), short, drawn([])], all_free) == 2
   expect choose(:richest, [drawn([100]), drawn([]), short], all_free) == 1
   expect choose(:richest, [short, drawn([]), drawn([], min_buckets: 9)], all_free) == 1
 }
 
-test "chasing takes the point that's the most buckets short" {
+test "Richest takes the point that's the most buckets short" {
   points = [drawn([100]), drawn([25], min_buckets: 2), drawn([60], min_buckets: 9)]
   expect choose(:richest, points, all_free) == 2
   expect choose(:richest, points, [false, false, true]) == 1
@@ -82,18 +82,18 @@ test "equally short points are taken in the plan's order, whatever their grades"
   expect choose(:richest, points, all_free) == 1
 }
 
-test "chasing goes by real buckets, and back to grades once a minimum is met" {
+test "Richest goes by real buckets, and back to grades once a minimum is met" {
   expect choose(:richest, [drawn([60]), drawn([25], 5, min_buckets: 2)], [false, false]) == 1
   expect choose(:richest, [drawn([60]), drawn([25, 25], min_buckets: 2)], [false, false]) == 0
 }
 
-test "chasing doesn't wait for a point under its minimum that's in use, closed or unopened" {
+test "Richest doesn't wait for a point under its minimum that's in use, closed or unopened" {
   expect choose(:richest, [drawn([25], min_buckets: 9), drawn([60])], [true, false]) == 1
   points = [drawn([0, 0], min_buckets: 9), unopened(min_buckets: 9), drawn([60])]
   expect choose(:richest, points, all_free) == 2
 }
 
-test "even drawing picks and waits with no regard to minimums" {
+test "Even picks and waits with no regard to minimums" {
   points = [drawn([60, 60], min_buckets: 9), drawn([60]), drawn([60], min_buckets: 9)]
   expect choose(:even, points, all_free) == 1
   expect choose(:even, points, [false, true, true]) is none
