@@ -4,7 +4,7 @@ import ./dispatch { Rule }
 import ./plan { Plan }
 import ./point { Point, Status }
 import ./simulation { Outcome }
-import ./tally { Ratio, Tally, haul_where }
+import ./tally { Ratio, Tally }
 
 pub table title(rule: Rule) -> Str {
   :even    => "Even"
@@ -52,7 +52,7 @@ pub fn number_table(rows: [List<Text>]) -> Text {
 }
 
 pub fn heading(outcome: Outcome, plan: Plan, seed: Int) -> Text {
-  ore = Tally(outcome).ore.with_noun("block", "blocks")
+  ore = tally.all_ore(outcome.cave).with_noun("block", "blocks")
   points = plan.points.size.with_noun("point", "points")
   loaders = plan.loaders.with_noun("loader", "loaders")
   recent = plan.recent_buckets.with_noun("bucket", "buckets")
@@ -66,7 +66,7 @@ fn row(label: Str, tallies: [Tally], cell: fn(Tally) -> Text) -> List<Text> {
 }
 
 pub fn totals(outcomes: [Outcome], plan: Plan) -> Text {
-  tallies = outcomes.map(outcome => Tally(outcome))
+  tallies = outcomes.map(outcome => Tally(outcome, plan))
   number_table([
     ["Totals"] + outcomes.map(outcome => "{title(outcome.rule)}"),
     row("Recovery", tallies, each => percent(each.recovery())),
@@ -77,14 +77,14 @@ pub fn totals(outcomes: [Outcome], plan: Plan) -> Text {
     row("Waste blocks drawn", tallies, each => each.drawn.waste.with_commas()),
     row("Buckets", tallies, each => each.drawn.buckets.with_commas()),
     row("Time", tallies, each => clock(each.seconds)),
-    ["Loaders idle"] + outcomes.map(outcome => percent(tally.idle(outcome, plan))),
+    row("Loaders idle", tallies, each => percent(each.idle)),
   ])
 }
 
 // Rules that end alike can differ on the way, so this compares them at each quarter of the longer
 // run.
 pub fn progress(outcomes: [Outcome]) -> Text {
-  ore = Tally(outcomes[0]).ore
+  ore = tally.all_ore(outcomes[0].cave)
   end = outcomes.map(outcome => outcome.seconds).max()
     else panic("there's an outcome for each rule")
   var header: List<Text> = ["So far"]
@@ -97,7 +97,7 @@ pub fn progress(outcomes: [Outcome]) -> Text {
     second = end * quarter / 4
     var cells: List<Text> = [clock(second)]
     for outcome in outcomes {
-      haul = haul_where(outcome, draw => draw.second <= second)
+      haul = tally.haul_where(outcome, draw => draw.second <= second)
       cells.append([percent(Ratio { part: haul.ore, whole: ore }), percent(haul.dilution())])
     }
 
@@ -107,31 +107,42 @@ pub fn progress(outcomes: [Outcome]) -> Text {
   number_table(rows)
 }
 
-pub fn points(outcome: Outcome, plan: Plan) -> Text {
-  var hauls = List.filled(plan.points.size, tally.Haul {})
-  for i, draw in outcome.draws { hauls[draw.point].add(outcome.cave, outcome.cave.buckets[i]) }
-  shows_times = plan.has_order()
-  var figures: List<Text> = ["Buckets", "Ore", "Waste", "Grade"]
-  if shows_times { figures.append(["Opened", "Finished"]) }
-  var rows: List<List<Text>> = [["{title(outcome.rule)}, by point"] + figures + ["Status"]]
-  for at, haul in hauls {
-    var cells: List<Text> = [
-      plan.points[at].name,
-      haul.buckets.with_commas(),
-      haul.ore.with_commas(),
-      haul.waste.with_commas(),
-      percent(haul.grade()),
-    ]
-    span = outcome.spans[at]
-    if shows_times {
-      cells.append([clock_or_dash(span.opened), clock_or_dash(span.finished)])
-    }
+// The columns of a table by point.
+table Column | heading: Str | align: unicode.Align {
+  point      | "by point"   | :left
+  buckets    | "Buckets"    | :right
+  ore        | "Ore"        | :right
+  waste      | "Waste"      | :right
+  grade      | "Grade"      | :right
+  opened     | "Opened"     | :right
+  finished   | "Finished"   | :right
+  status     | "Status"     | :left
+}
 
-    cells.push(status_cell(outcome.points[at]))
-    rows.push(cells)
+fn columns_for(plan: Plan) -> List<Column> {
+  shows_times = plan.has_order()
+  Column.all.filter(column => shows_times or column is not :opened | :finished)
+}
+
+pub fn points(outcome: Outcome, plan: Plan) -> Text {
+  columns = columns_for(plan)
+  var header = columns.map(column => "{column.heading}")
+  header[0] = "{title(outcome.rule)}, {header[0]}"
+  var rows: List<List<Text>> = [header]
+  for at, haul in tally.hauls_by_point(outcome) {
+    rows.push(columns.map(column => match column {
+      :point => "{plan.points[at].name}"
+      :buckets => haul.buckets.with_commas()
+      :ore => haul.ore.with_commas()
+      :waste => haul.waste.with_commas()
+      :grade => percent(haul.grade())
+      :opened => clock_or_dash(outcome.spans[at].opened)
+      :finished => clock_or_dash(outcome.spans[at].finished)
+      :status => status_cell(outcome.points[at])
+    }))
   }
 
-  unicode.format_table(rows, [:left] + List.filled(figures.size, unicode.Align.right) + [:left])
+  unicode.format_table(rows, columns.map(column => column.align))
 }
 
 expect percent(Ratio { part: 2, whole: 3 }) == "66.7%"

@@ -55,8 +55,8 @@ pub fn compare(grid: Grid, plan: Plan, first_seed: Int, runs: Runs) -> Text {
   var recoveries = List<Pair>(), dilutions = List<Pair>()
   for run in 0..runs {
     seed = i128(first_seed) + run
-    even = Tally(simulation.run(grid, plan, :even, seed))
-    richest = Tally(simulation.run(grid, plan, :richest, seed))
+    even = Tally(simulation.run(grid, plan, :even, seed), plan)
+    richest = Tally(simulation.run(grid, plan, :richest, seed), plan)
     recoveries.push(Pair { even: even.recovery(), richest: richest.recovery() })
     dilutions.push(Pair { even: even.drawn.dilution(), richest: richest.drawn.dilution() })
   }

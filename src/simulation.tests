@@ -1,7 +1,7 @@
 import ./grid { Ground, Shape }
 import ./plan { Site, TimeLimit }
 import ./rock { Rock }
-import ./tally
+import ./tally { Ratio, Tally }
 
 // A's column is poor and near, and B's is rich and far. With no spread, chance plays no part.
 fn two_columns(rule: Rule, loaders: Int = 1, hours: TimeLimit? = none) -> Outcome {
@@ -246,7 +246,7 @@ fn check_against_model(mine: Case) {
   expect outcome.draws == model.draws
   expect outcome.spans == model.spans and outcome.seconds == model.seconds
   whole = case.loaders * model.seconds
-  expect tally.idle(outcome, case.plan()) == tally.Ratio { part: whole - model.busy_seconds, whole }
+  expect Tally(outcome, case.plan()).idle == Ratio { part: whole - model.busy_seconds, whole }
 }
 
 test "matches a model that ticks each second and sees only bucket grades" (case: Case) {

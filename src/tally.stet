@@ -10,7 +10,7 @@ pub data Ratio { part: i128, whole: i128 }
 // What's in some buckets: their blocks of each kind, and their iron as an Assay counts it.
 pub data Haul { buckets: Int = 0, ore: Int = 0, waste: Int = 0, iron: Int = 0 }
 
-pub fn Haul.add(edit self, cave: Cave, bucket: [BlockId]) {
+fn Haul.add(edit self, cave: Cave, bucket: [BlockId]) {
   @buckets += 1
   for id in bucket {
     rock = cave.rocks[id]
@@ -26,43 +26,56 @@ pub fn Haul.dilution(self) -> Ratio { Ratio { part: @waste, whole: @ore + @waste
 
 pub fn Haul.grade(self) -> Ratio { Ratio { part: @iron, whole: 10_000 * (@ore + @waste) } }
 
+fn for_each_bucket(outcome: Outcome, visit: fn(Draw, [BlockId])) {
+  for i, draw in outcome.draws { visit(draw, outcome.cave.buckets[i]) }
+}
+
 pub fn haul_where(outcome: Outcome, wanted: fn(Draw) -> Bool) -> Haul {
   var haul = Haul {}
-  for i, draw in outcome.draws {
-    if wanted(draw) { haul.add(outcome.cave, outcome.cave.buckets[i]) }
-  }
-
+  for_each_bucket(outcome, (draw, bucket) => if wanted(draw) { haul.add(outcome.cave, bucket) })
   haul
 }
+
+pub fn hauls_by_point(outcome: Outcome) -> List<Haul> {
+  var hauls = List.filled(outcome.points.size, Haul {})
+  for_each_bucket(outcome, (draw, bucket) => hauls[draw.point].add(outcome.cave, bucket))
+  hauls
+}
+
+// How many blocks of ore the cave began with.
+pub fn all_ore(cave: Cave) -> Int { cave.rocks.count(rock => rock.kind is :ore) }
 
 pub fn holds_ore(cave: Cave, cell: Cell) -> Bool {
   cell is :block(id) and cave.rocks[id].kind is :ore
 }
 
 // The three counts of ore are made separately, so that a report that doesn't add up is never shown.
-pub data Tally { ore: Int, drawn: Haul, stranded: Int, seconds: Int }
+pub data Tally { ore: Int, drawn: Haul, stranded: Int, seconds: Int, idle: Ratio }
   where drawn.ore + stranded == ore
 
-pub fn Tally.new(outcome: Outcome) -> Tally {
+pub fn Tally.new(outcome: Outcome, plan: Plan) -> Tally {
   claim result.ore == outcome.cave.rocks.count(rock => rock.kind is :ore)
 
   cave = outcome.cave
   Tally {
-    ore: cave.rocks.count(rock => rock.kind is :ore),
+    ore: all_ore(cave),
     drawn: haul_where(outcome, _ => true),
     stranded: cave.cells.count(cell => holds_ore(cave, cell)),
     seconds: outcome.seconds,
+    idle: idle_share(outcome, plan),
   }
 }
 
 pub fn Tally.recovery(self) -> Ratio { Ratio { part: @drawn.ore, whole: @ore } }
 
 // The share of all the loaders' time that wasn't spent on trips.
-pub fn idle(outcome: Outcome, plan: Plan) -> Ratio {
+fn idle_share(outcome: Outcome, plan: Plan) -> Ratio {
   whole = i128(plan.loaders) * outcome.seconds
-  on_trips = outcome.draws.sum(draw => {
-    2 * Int(plan.points[draw.point].travel_seconds) + plan.loading_seconds
-  })
+  var on_trips = 0
+  for at, site in plan.points {
+    trip_seconds = 2 * Int(site.travel_seconds) + plan.loading_seconds
+    on_trips += outcome.points[at].buckets.size * trip_seconds
+  }
 
   Ratio { part: whole - on_trips, whole }
 }
