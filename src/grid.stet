@@ -122,11 +122,15 @@ fn has_inner_break(line: Str) -> Bool {
     .any(c => c is '\r' | '\u{b}' | '\u{c}' | '\u{85}' | '\u{2028}' | '\u{2029}')
 }
 
-// Blank lines separate the levels. A line that only holds a comment doesn't.
-fn split_levels(text: Str) -> (List<List<Row>>, List<Label>) {
+fn check_line_ends(lines: [Str]) {
+  if lines.find_where(has_inner_break) is some(index) { fail BadGrid.bad_line_end(index + 1) }
+}
+
+// Groups the rows into levels, and notes where each label stands among them. Blank lines separate
+// the levels. A line that only holds a comment doesn't.
+fn find_levels_and_labels(lines: [Str]) -> (List<List<Row>>, List<Label>) {
   var levels = List<List<Row>>(), level = List<Row>(), labels = List<Label>(), rows_before = 0
-  for index, line in text.lines() {
-    if has_inner_break(line) { fail BadGrid.bad_line_end(index + 1) }
+  for index, line in lines {
     (blocks, comment) = line.cut_text("//")
 
     // Labels come first, since `is_blank` doesn't know every mark that may stand before one.
@@ -165,7 +169,11 @@ fn check_labels(labels: [Label], shape: Shape) {
 }
 
 pub fn parse(text: Str) -> Grid {
-  (levels, labels) = split_levels(text.trim_prefix("\u{feff}"))
+  // Some Windows tools begin a file with a byte-order mark. A label skips it, but on any other
+  // first line it would be read as a block, or as part of one.
+  lines = text.trim_prefix("\u{feff}").lines()
+  check_line_ends(lines)
+  (levels, labels) = find_levels_and_labels(lines)
   top = levels.first() else fail BadGrid.empty
   shape = Shape { x: top[0].text.words().count(), y: top.size, z: levels.size }
   var cells = List<Ground>()

@@ -37,14 +37,16 @@ fn numbered_file(shape: Shape, ending: Str, gap: Str) -> Text {
   text
 }
 
+// Unicode's line breaks, apart from LF.
+const stray_breaks: List<Text> = ["\r", "\u{b}", "\u{c}", "\u{85}", "\u{2028}", "\u{2029}"]
+
 test "however its lines end, a grid is read as it was written, or refused" (
   x: Few,
   y: Few,
   z: Few,
 ) {
-  // These are Unicode's line breaks, and the CR CR LF that some programs write on Windows.
-  line_break =
-    each("\n", "\r\n", "\r\r\n", "\r", "\u{b}", "\u{c}", "\u{85}", "\u{2028}", "\u{2029}")
+  // Some programs write CR CR LF on Windows.
+  line_break = each(["\n", "\r\n", "\r\r\n"] + stray_breaks)
   shape = Shape { x, y, z }
   text = numbered_file(shape, "{each("", " // note")}{line_break}", line_break) + each("", "\n")
   grid = parse(text) catch _ {
@@ -206,7 +208,7 @@ test "no space or invisible mark hides a label, or makes a row of it" {
   for range in ranges.chunks(2) {
     for code in range[0]..=range[1] {
       mark = Char.of(u32(code)) else panic("none of these is a surrogate")
-      if "\n\r\u{b}\u{c}\u{85}\u{2028}\u{2029}".contains("{mark}") { continue }
+      if mark == '\n' or stray_breaks.has("{mark}") { continue }
       spelling = Spelling { gap: "{mark}" }
       expect reading("w\n\n{spelling.label(1)}\nw") == reading("w\n\nw")
       expect parse("w\n\n{spelling.label(2)}\nw") fails BadGrid.wrong_label(3, 1)
@@ -215,7 +217,7 @@ test "no space or invisible mark hides a label, or makes a row of it" {
 }
 
 test "a stray line break is refused inside a label, and doesn't hide one that it's beside" {
-  mark = each("\r", "\u{b}", "\u{c}", "\u{85}", "\u{2028}", "\u{2029}")
+  mark = each(stray_breaks)
   expect parse("//{mark}z=1\nw") fails BadGrid.bad_line_end(1)
   expect parse("{mark}// z=2{mark}\nw") fails BadGrid.wrong_label(1, 1)
 }
