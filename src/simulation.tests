@@ -107,6 +107,7 @@ fn Case.with_and_without_order(self) -> Case {
   if each(true, false) { self } else { Case { ..self, links: [], delays: [] } }
 }
 
+// Runs a test on this case, and again with no point having a minimum.
 fn Case.with_and_without_minimums(self) -> Case {
   if each(true, false) { self } else { Case { ..self, minimums: [] } }
 }
@@ -146,6 +147,8 @@ fn Case.plan(self) -> Plan {
     hours: if @has_time_limit { 0.01 } else { none },
   }
 }
+
+fn Case.outcome(self) -> Outcome { run(@grid(), @plan(), @rule, @seed) }
 
 // The model. It's given each point's bucket grades and nothing of the cave, so if it draws in the
 // same order, dispatch can't have used anything else.
@@ -239,9 +242,8 @@ fn model_run(case: Case, buckets: [List<rock.Assay>]) -> ModelRun {
   ModelRun { draws, spans, seconds: points.map(point => point.free_at).max() else 0, busy_seconds }
 }
 
-fn check_against_model(mine: Case) {
-  case = mine.with_and_without_minimums()
-  outcome = run(case.grid(), case.plan(), case.rule, case.seed)
+fn check_against_model(case: Case) {
+  outcome = case.outcome()
   model = model_run(case, outcome.points.map(point => point.buckets))
   expect outcome.draws == model.draws
   expect outcome.spans == model.spans and outcome.seconds == model.seconds
@@ -250,7 +252,7 @@ fn check_against_model(mine: Case) {
 }
 
 test "matches a model that ticks each second and sees only bucket grades" (case: Case) {
-  check_against_model(case.with_and_without_order())
+  check_against_model(case.with_and_without_order().with_and_without_minimums())
 }
 
 test "matches that model in a mine of forty points" {
@@ -268,13 +270,13 @@ test "matches that model in a mine of forty points" {
     minimums: List.filled_by(40, at => Minimum(at % 9)),
   }
 
-  check_against_model(case.with_and_without_order())
+  check_against_model(case.with_and_without_order().with_and_without_minimums())
 }
 
 test "matches that model when much happens in the same second" {
   seed = u32(each(0..150))
   var rng = random.new(seed)
-  check_against_model(Case {
+  case = Case {
     seed,
     rule: each(Rule.all),
     travel: List.filled_by(6, _ => u32(rng.below(2))),
@@ -286,13 +288,19 @@ test "matches that model when much happens in the same second" {
     links: List.filled_by(4, _ => (Place(rng.below(6)), Place(rng.below(6)))),
     delays: List.filled_by(6, _ => Pause(rng.below(3) / 2)),
     minimums: List.filled_by(6, _ => Minimum(rng.below(6))),
-  })
+  }
+
+  check_against_model(case.with_and_without_minimums())
 }
 
-test "a run ends with every point closed, and its records match the cave's buckets" (mine: Case) {
+test "without a time limit, a run ends with every point closed" (mine: Case) {
+  case = Case { ..mine, has_time_limit: false }.with_and_without_order()
+  expect case.outcome().points.all(point => point.is_closed())
+}
+
+test "the points' records match the cave's buckets" (mine: Case) {
   case = mine.with_and_without_order()
-  outcome = run(case.grid(), case.plan(), case.rule, case.seed)
-  expect case.has_time_limit or outcome.points.all(point => point.is_closed())
+  outcome = case.outcome()
   expect outcome.draws.size == outcome.cave.buckets.size
   var records = List.filled(case.travel.size, List<rock.Assay>())
   for i, bucket in outcome.cave.buckets {
@@ -301,8 +309,12 @@ test "a run ends with every point closed, and its records match the cave's bucke
   }
 
   expect records == outcome.points.map(point => point.buckets)
+}
 
-  again = run(case.grid(), case.plan(), case.rule, case.seed)
+test "the same seed repeats its run" (mine: Case) {
+  case = mine.with_and_without_order()
+  outcome = case.outcome()
+  again = case.outcome()
   expect again.rule == outcome.rule and again.seconds == outcome.seconds
   expect again.points == outcome.points and again.draws == outcome.draws
   expect again.spans == outcome.spans
