@@ -19,6 +19,11 @@ grep -q '^Recovery  *51.1%  *50.5%$' other
 draw --runs 2 > series
 grep -q '^Recovery, range  *51.1% to 52.2%  *50.5% to 53.3%$' series
 
+# README.md shows that the example is nearly a tie.
+draw --runs 100 > hundred
+grep -q '^Recovery, overall  *50.3%  *50.1%$' hundred
+grep -q '^Dilution, overall  *13.9%  *13.8%$' hundred
+
 # README.md warns that Even's waiting can decide the comparison under a time limit.
 sed 's/"loaders": 2/"loaders": 5, "hours": 4/' "$example/plan.json" > short_shift
 "$PROGRAM" "$example/cave.txt" short_shift > hurried
